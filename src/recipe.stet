@@ -1,0 +1,55 @@
+// Recipes in parts per thousand. This module is kept small, since only it can build a Recipe.
+
+pub const total_parts = 1000
+
+pub data Portion { ink: Text, parts: Int }
+
+pub type Recipe { pub readonly portions: List<Portion> }
+  claim every portion in @portions { portion.parts > 0 }
+  claim @portions.sum(portion => portion.parts) == 1000
+
+pub type BadRecipe = parts_out_of_range(Portion) | wrong_total(Int) | repeated_ink(Text)
+
+BadRecipe is Shown {
+  fn text(self) -> Text {
+    match self {
+      :parts_out_of_range(portion) => "{portion.ink} has {portion.parts} parts, and not 0 to 1000"
+      :wrong_total(total) => "the parts add up to {total}, and not 1000"
+      :repeated_ink(ink) => "{ink} is in the recipe twice"
+    }
+  }
+}
+
+// Makes a recipe, and leaves out any ink that has no parts.
+pub fn Recipe.new(portions: [Portion]) -> Recipe fails BadRecipe {
+  claim succeeds
+    == (portions.all(portion => portion.parts >= 0)
+      and portions.sum(portion => portion.parts) == 1000
+      and has_no_repeats(portions))
+  claim if succeeds {
+    result.portions == portions.filter(portion => portion.parts > 0)
+  }
+
+  for at, portion in portions {
+    if not (0 <= portion.parts <= total_parts) { fail :parts_out_of_range(portion) }
+    if portions[..at].any(earlier => earlier.ink == portion.ink) { fail :repeated_ink(portion.ink) }
+  }
+
+  total = portions.sum(portion => portion.parts)
+  if total != total_parts { fail :wrong_total(total) }
+  Recipe { portions: portions.filter(portion => portion.parts > 0) }
+}
+
+spec fn has_no_repeats(portions: [Portion]) -> Bool {
+  every i in 0..portions.size {
+    every j in 0..i { portions[i].ink != portions[j].ink }
+  }
+}
+
+pub Recipe is Equal
+
+pub Recipe is Shown {
+  fn text(self) -> Text {
+    @portions.map(portion => "{portion.parts} {portion.ink}").join(" + ")
+  }
+}

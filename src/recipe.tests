@@ -1,0 +1,24 @@
+fn mix(red: Int, blue: Int) -> Recipe {
+  Recipe([Portion { ink: "red", parts: red }, Portion { ink: "blue", parts: blue }])
+}
+
+test "a recipe keeps its inks in order, apart from those with no parts" {
+  expect "{mix(250, 750)}" == "250 red + 750 blue"
+  expect "{mix(0, 1000)}" == "1000 blue"
+}
+
+test "the parts have to add up to exactly 1000" {
+  expect mix(250, 749) fails :wrong_total(999)
+  expect mix(250, 751) fails :wrong_total(1001)
+  expect Recipe([]) fails :wrong_total(0)
+}
+
+test "parts out of range are refused, even if they add up" {
+  expect mix(-1, 1001) fails :parts_out_of_range(Portion { ink: "red", parts: -1 })
+  expect mix(1, Int.max_value()) fails :parts_out_of_range(Portion { ink: "blue", .. })
+}
+
+test "an ink can't be listed twice" {
+  half = Portion { ink: "red", parts: 500 }
+  expect Recipe([half, half]) fails :repeated_ink("red")
+}
