@@ -1,0 +1,127 @@
+// What a shop measures, and how it's checked and turned into spectra. Wavelengths are in nm.
+// Readings may be in any order, and those at wavelengths that aren't sampled are ignored.
+
+import ./cie
+import ./film { Film, max_coefficient }
+import ./spectrum { Spectrum }
+
+// The reflectance of the paper or a swatch, from 0 to 1.
+pub data Reading { wavelength: Int, reflectance: F64 }
+
+// Kubelka and Munk's K and S for an undiluted ink, per unit of thickness.
+pub data InkReading { wavelength: Int, absorption: F64, scattering: F64 }
+
+pub data Ink { name: Text, readings: List<InkReading> }
+
+pub type Subject = paper | swatch | ink(Text)
+
+// The Int in a case is a wavelength.
+pub type Refusal =
+  | unmeasured(Subject, Int)
+  | measured_twice(Subject, Int)
+  | out_of_range(Subject, Int)
+  | wavelength_out_of_order(Int)
+  | no_visible_wavelength
+  | bad_thickness
+  | unknown_ink(Text)
+  | repeated_ink(Text)
+
+Subject is Shown {
+  fn text(self) -> Text {
+    match self {
+      :paper => "the paper"
+      :swatch => "the swatch"
+      :ink(name) => "the ink {name}"
+    }
+  }
+}
+
+Refusal is Shown {
+  fn text(self) -> Text {
+    match self {
+      :unmeasured(subject, nm) => "{subject} has no measurement at {nm} nm"
+      :measured_twice(subject, nm) => "{subject} has two measurements at {nm} nm"
+      :out_of_range(:ink(name), nm) => "the ink {name} needs a K and S from 0 to 1e150 at {nm} nm"
+      :out_of_range(subject, nm) => "{subject} needs a reflectance from 0 to 1 at {nm} nm"
+      :wavelength_out_of_order(nm) => "the wavelengths have to rise from 0, and {nm} nm doesn't"
+      :no_visible_wavelength => "none of the wavelengths is from 380 to 780 nm"
+      :bad_thickness => "the film's thickness has to be a finite number above 0"
+      :unknown_ink(name) => "the ink {name} isn't in the library"
+      :repeated_ink(name) => "the ink {name} is listed twice"
+    }
+  }
+}
+
+pub fn check_wavelengths(wavelengths: [Int]) fails Refusal {
+  var previous = 0
+  for wavelength in wavelengths {
+    if wavelength <= previous { fail :wavelength_out_of_order(wavelength) }
+    previous = wavelength
+  }
+
+  // Such wavelengths are probably in the wrong unit, and would make every colour the same hue.
+  if not wavelengths.any(nm => cie.first_wavelength <= nm <= cie.last_wavelength) {
+    fail :no_visible_wavelength
+  }
+}
+
+pub fn reflectance_of<n>(
+  subject: Subject,
+  readings: [Reading],
+  wavelengths: [Int; n],
+) -> Spectrum<n> fails Refusal {
+  var spectrum = Spectrum<n>.flat(0.0)
+  for band, nm in wavelengths {
+    found = readings.filter(reading => reading.wavelength == nm)
+    reading = found.first() else fail :unmeasured(subject, nm)
+    if found.size > 1 { fail :measured_twice(subject, nm) }
+    if not (0.0 <= reading.reflectance <= 1.0) { fail :out_of_range(subject, nm) }
+    spectrum.bands[band] = reading.reflectance
+  }
+
+  spectrum
+}
+
+// Checks the readings that the ink has. A missing one only matters once a recipe uses the ink.
+internal fn Ink.check(self, wavelengths: [Int], thickness: F64) fails Refusal {
+  for nm in wavelengths {
+    found = @readings.filter(reading => reading.wavelength == nm)
+    if found.size > 1 { fail :measured_twice(:ink(@name), nm) }
+    for reading in found {
+      if not (is_coefficient(reading.absorption, thickness)
+          and is_coefficient(reading.scattering, thickness)) {
+        fail :out_of_range(:ink(@name), nm)
+      }
+    }
+  }
+}
+
+fn is_coefficient(value: F64, thickness: F64) -> Bool {
+  value >= 0.0 and value * thickness <= max_coefficient
+}
+
+internal fn Ink.is_measured_at(self, wavelength: Int) -> Bool {
+  claim result == any reading in @readings { reading.wavelength == wavelength }
+
+  @readings.any(reading => reading.wavelength == wavelength)
+}
+
+internal fn Ink.film<n>(self, wavelengths: [Int; n], thickness: F64) -> Film<n> fails Refusal {
+  claim succeeds == every nm in wavelengths { @is_measured_at(nm) }
+  claim if fails {
+    fails :unmeasured(:ink(named), gap)
+      and named == @name
+      and wavelengths.has(gap)
+      and not @is_measured_at(gap)
+  }
+
+  var unit = Film<n>.clear()
+  for band, nm in wavelengths {
+    reading =
+      @readings.first_where(each => each.wavelength == nm) else fail :unmeasured(:ink(@name), nm)
+    unit.absorption.bands[band] = reading.absorption
+    unit.scattering.bands[band] = reading.scattering
+  }
+
+  unit * thickness
+}
