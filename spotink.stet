@@ -1,9 +1,26 @@
-// Finds recipes that match a spot colour from a print shop's own base inks.
+// Finds recipes that match a spot colour from a print shop's own base inks. Start with a Kitchen.
 
 pub module
 
+import ./src/colour
+import ./src/kitchen
+import ./src/light
+import ./src/measurements
 import ./src/recipe
+import ./src/spectrum
+
+pub type Kitchen<n> = kitchen.Kitchen<n>
+
+pub type Reading = measurements.Reading
+pub type InkReading = measurements.InkReading
+pub type Ink = measurements.Ink
+pub type Subject = measurements.Subject
+pub type Refusal = measurements.Refusal
 
 pub type Recipe = recipe.Recipe
 pub type Portion = recipe.Portion
 pub type BadRecipe = recipe.BadRecipe
+
+pub type Spectrum<n> = spectrum.Spectrum<n>
+pub type Illuminant = light.Illuminant
+pub type Lab = colour.Lab

@@ -1,0 +1,53 @@
+import spotink { Ink, InkReading, Kitchen, Lab, Reading }
+import ./shop { base_inks, flat, kitchen_of, patchy_ink, recipe_of, sampled }
+
+fn one_band(name: Str, absorption: F64, scattering: F64) -> Ink {
+  Ink { name, readings: [InkReading { wavelength: 550, absorption, scattering }] }
+}
+
+test "a mixture has the textbook's reflectance" {
+  inks = [one_band("dark", 2.0, 0.2), one_band("white", 0.1, 3.0)]
+  kitchen = Kitchen([550], [Reading { wavelength: 550, reflectance: 0.8 }], inks, thickness: 1.5)
+  (k, s) = (0.3 * 2.0 + 0.7 * 0.1, 0.3 * 0.2 + 0.7 * 3.0)
+  a = 1.0 + k / s
+  b = (a * a - 1.0).sqrt()
+  b_coth = b / (b * s * 1.5).tanh()
+  predicted = kitchen.predict(recipe_of([(300, "dark"), (700, "white")]))
+  expect predicted.bands[0].is_near((1.0 - 0.8 * (a - b_coth)) / (a - 0.8 + b_coth), 1e-12)
+}
+
+test "clear ink has the paper's colour" {
+  kitchen = Kitchen(sampled, flat(0.729), base_inks())
+  colour = kitchen.colour_of(kitchen.predict(recipe_of([(1000, "clear")])), :d65)
+  expect colour.difference(Lab { l: 88.4, a: 0, b: 0 }) < 1e-9
+}
+
+test "yellow and cyan make green" {
+  kitchen = kitchen_of(base_inks())
+  colour = kitchen.colour_of(kitchen.predict(recipe_of([(700, "yellow"), (300, "cyan")])), :d50)
+  expect colour.a < -30.0 and colour.b > 10.0
+}
+
+test "one part of an ink with a gap is refused, with the ink and its first gap" {
+  kitchen = kitchen_of(base_inks() + [patchy_ink()])
+  spoiled = recipe_of([(999, "yellow"), (1, "patchy")])
+  expect kitchen.predict(spoiled) fails :unmeasured(:ink("patchy"), 560)
+  expect kitchen.predict(recipe_of([(1000, "yellow"), (0, "patchy")])) succeeds
+  expect kitchen.can_use("yellow") and not kitchen.can_use("patchy")
+}
+
+test "an ink that isn't in the library is refused" {
+  kitchen = kitchen_of(base_inks())
+  expect kitchen.predict(recipe_of([(1000, "Yellow")])) fails :unknown_ink("Yellow")
+  expect not kitchen.can_use("Yellow")
+}
+
+test "a kitchen refuses bad measurements" {
+  inks = base_inks()
+  expect Kitchen([500, 400], flat(0.8), inks) fails :wavelength_out_of_order(400)
+  expect Kitchen([400, 410], flat(0.8), inks) fails :unmeasured(:paper, 410)
+  expect kitchen_of(inks + [inks[1]]) fails :repeated_ink("yellow")
+  expect Kitchen([550], flat(0.8), [one_band("odd", -1, 0)]) fails :out_of_range(:ink("odd"), 550)
+  thickness = each(0.0, -1.0, F64.nan(), F64.infinity())
+  expect Kitchen(sampled, flat(0.8), inks, thickness) fails :bad_thickness
+}

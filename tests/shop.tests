@@ -1,0 +1,42 @@
+// A made-up shop for the tests. Its inks have smooth absorption bands, as real pigments do.
+import spotink { Ink, InkReading, Kitchen, Portion, Reading, Recipe }
+
+pub const sampled = [400, 420, 440, 460, 480, 500, 520, 540, 560, 580, 600, 620, 640, 660, 680, 700]
+
+pub fn pigment(name: Str, peak: F64, width: F64, strength: F64, scattering: F64) -> Ink {
+  Ink {
+    name,
+    readings: sampled.map(wavelength => {
+      band = (-((F64(wavelength) - peak) / width).powi(2)).exp()
+      InkReading { wavelength, absorption: strength * (0.01 + band), scattering }
+    }),
+  }
+}
+
+pub fn base_inks() -> List<Ink> {
+  [
+    pigment("clear", 550, 50, 0, 0),
+    pigment("yellow", 430, 55, 3, 0.1),
+    pigment("magenta", 540, 50, 3, 0.05),
+    pigment("cyan", 640, 75, 4, 0.02),
+    pigment("black", 550, 900, 6, 0.05),
+    pigment("orange", 470, 70, 3, 0.3),
+  ]
+}
+
+// An ink that has no measurement at 560 or 600 nm.
+pub fn patchy_ink() -> Ink {
+  var ink = pigment("patchy", 580, 40, 3, 0.1)
+  ink.readings.retain(reading => reading.wavelength is not 560 | 600)
+  ink
+}
+
+pub fn flat(reflectance: F64) -> List<Reading> {
+  sampled.map(wavelength => Reading { wavelength, reflectance })
+}
+
+pub fn kitchen_of(inks: [Ink]) -> Kitchen<16> { Kitchen(sampled, flat(0.85), inks) }
+
+pub fn recipe_of(portions: [(Int, Str)]) -> Recipe {
+  Recipe(portions.map(((parts, ink)) => Portion { ink, parts }))
+}
