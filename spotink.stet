@@ -8,6 +8,7 @@ import ./src/light
 import ./src/measurements
 import ./src/recipe
 import ./src/spectrum
+import ./src/target
 
 pub type Kitchen<n> = kitchen.Kitchen<n>
 
@@ -24,3 +25,6 @@ pub type BadRecipe = recipe.BadRecipe
 pub type Spectrum<n> = spectrum.Spectrum<n>
 pub type Illuminant = light.Illuminant
 pub type Lab = colour.Lab
+
+pub type Target = target.Target
+pub type Match = target.Match

@@ -6,6 +6,7 @@ import ./light { Illuminant, Light }
 import ./measurements { Ink, Reading, Refusal, check_wavelengths, reflectance_of }
 import ./recipe { Recipe, total_parts }
 import ./spectrum { Spectrum }
+import ./target { Booth, Match, Target }
 
 // A shop's ink library and its paper, at n sampled wavelengths.
 pub type Kitchen<n> {
@@ -87,4 +88,13 @@ pub fn Kitchen.predict<n>(self, recipe: Recipe) -> Spectrum<n> fails Refusal {
 // Returns a spectrum's CIELAB colour, for the 2-degree observer.
 pub fn Kitchen.colour_of<n>(self, reflectance: Spectrum<n>, illuminant: Illuminant) -> Lab {
   Light(illuminant, @wavelengths).colour_of(reflectance)
+}
+
+// Says how well a recipe, such as one from the shop's files, matches a target.
+pub fn Kitchen.assess<n>(self, recipe: Recipe, target: Target) -> Match fails Refusal {
+  claim if succeeds {
+    result.recipe == recipe and every portion in recipe.portions { @can_use(portion.ink) }
+  }
+
+  Booth(target, @wavelengths).judge(recipe, @predict(recipe))
 }

@@ -1,5 +1,5 @@
 // A made-up shop for the tests. Its inks have smooth absorption bands, as real pigments do.
-import spotink { Ink, InkReading, Kitchen, Portion, Reading, Recipe }
+import spotink { Ink, InkReading, Kitchen, Portion, Reading, Recipe, Target }
 
 pub const sampled = [400, 420, 440, 460, 480, 500, 520, 540, 560, 580, 600, 620, 640, 660, 680, 700]
 
@@ -39,4 +39,15 @@ pub fn kitchen_of(inks: [Ink]) -> Kitchen<16> { Kitchen(sampled, flat(0.85), ink
 
 pub fn recipe_of(portions: [(Int, Str)]) -> Recipe {
   Recipe(portions.map(((parts, ink)) => Portion { ink, parts }))
+}
+
+// The target that a print of this recipe would make.
+pub fn print_of(kitchen: Kitchen<16>, recipe: Recipe) -> Target {
+  bands = kitchen.predict(recipe).bands
+  Target {
+    swatch: List.filled_by(16, band => Reading {
+      wavelength: sampled[band],
+      reflectance: bands[band],
+    }),
+  }
 }
