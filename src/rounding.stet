@@ -1,0 +1,108 @@
+// Finds the whole parts of a few inks that come closest to a target.
+
+import ./colour { Offset }
+import ./descent { Blend, descend }
+import ./recipe { total_parts }
+
+// Whole parts for each ink, some of which may be 0, and the error of exactly those parts.
+pub type Fit { pub readonly parts: List<Int>, pub readonly error: F64 }
+  claim @parts.all(part => part >= 0) and @parts.sum() == 1000
+
+// `miss_of` takes an amount for each ink, in parts per thousand.
+pub fn best_fit(ink_count: Int, miss_of: fn([F64]) -> Offset) -> Fit {
+  require ink_count >= 1
+
+  claim result.parts.size == ink_count
+
+  no_parts = List.filled(ink_count, 0)
+  var best = topped_up(no_parts, 0, miss_of)
+  if ink_count == 2 {
+    // Pairs are few, and a descent along a line can't go around a hill, so every split is tried.
+    for first in 0..total_parts { best.keep_better(topped_up([first, 0], 1, miss_of)) }
+  } else if ink_count > 2 {
+    inks = List.filled_by(ink_count, ink => ink)
+    for start in starts(ink_count) {
+      round(descend(start, inks, miss_of), inks, no_parts, miss_of, edit best)
+    }
+  }
+
+  best
+}
+
+// The error can have several minima, and a blend of strong inks can be so dark that no change to it
+// shows. So the descent starts from an even blend, and from a light tint of each ink with the rest.
+fn starts(ink_count: Int) -> List<List<F64>> {
+  tint = 30.0
+  var blends: List<List<F64>> = [List.filled(ink_count, F64(total_parts) / F64(ink_count))]
+  for base in 0..ink_count {
+    var amounts = List.filled(ink_count, tint / F64(ink_count - 1))
+    amounts[base] = F64(total_parts) - tint
+    blends.push(amounts)
+  }
+
+  blends
+}
+
+// Rounds one free ink down and up, lets the others make up for it, and goes on to the next. It
+// takes the smallest amount first, since one part more or less of that tends to show most.
+// `settled` has the parts of the inks that are no longer free.
+fn round(blend: Blend, free: [Int], settled: [Int], miss_of: fn([F64]) -> Offset, edit best: Fit) {
+  proved require settled.all(part => part >= 0), settled.sum() <= 1000
+  proved require best.parts.size == settled.size
+
+  claim best.parts.size == settled.size
+
+  decreases free.size
+
+  // Whole parts won't do better than the unrounded blend that they come from.
+  if blend.error() >= best.error { return }
+  place = free.find_min_by(each => blend.amounts[each]) else panic("there's a free ink")
+  ink = free[place]
+  others = free[..place] + free[place + 1..]
+  filler = others.max_by(other => blend.amounts[other]) else {
+    best.keep_better(topped_up(settled, ink, miss_of))
+    return
+  }
+
+  for rounded in neighbours(blend.amounts[ink]) {
+    if rounded > total_parts - settled.sum() { continue }
+    var amounts = copy blend.amounts, parts = copy settled
+    parts[ink] += rounded
+    amounts[ink] = F64(rounded)
+    amounts[filler] += blend.amounts[ink] - F64(rounded)
+
+    // Rounding up can take more than the filler has, when the free inks are down to traces.
+    if amounts[filler] < 0.0 { continue }
+    round(descend(amounts, others, miss_of), others, parts, miss_of, edit best)
+  }
+}
+
+// Returns the whole numbers on either side, the nearer first.
+fn neighbours(amount: F64) -> List<Int> {
+  claim result.all(whole => whole >= 0)
+
+  below = amount.floor().to_int(0, total_parts) else panic("an amount is from 0 to 1000")
+  excess = amount - F64(below)
+  if excess == 0.0 {
+    [below]
+  } else if excess < 0.5 {
+    [below, below + 1]
+  } else {
+    [below + 1, below]
+  }
+}
+
+// Gives one ink all the parts that are left.
+fn topped_up(settled: [Int], ink: Int, miss_of: fn([F64]) -> Offset) -> Fit {
+  proved require settled.all(part => part >= 0), settled.sum() <= 1000
+
+  claim result.parts.size == settled.size
+
+  var parts = copy settled
+  parts[ink] += total_parts - settled.sum()
+  Fit { error: miss_of(parts.map(F64)).length(), parts }
+}
+
+fn Fit.keep_better(edit self, take other: Fit) {
+  if other.error < @error { self = other }
+}

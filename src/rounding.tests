@@ -1,0 +1,62 @@
+// Inks that mix linearly. The first is clear, and the others each move the colour along one axis.
+fn fit_to(ink_count: Int, wanted: Offset) -> Fit {
+  best_fit(ink_count, amounts => {
+    padded = amounts + [0.0, 0.0, 0.0]
+    Offset { lightness: padded[1], chroma: padded[2], hue: padded[3] } - wanted
+  })
+}
+
+test "one ink gets every part" {
+  fit = fit_to(1, Offset { lightness: 3, chroma: 4, hue: 0 })
+  expect fit.parts == [1000] and fit.error == 5.0
+}
+
+test "the error is that of the whole parts" {
+  fit = fit_to(2, Offset { lightness: 12.25, chroma: 0, hue: 0 })
+  expect fit.parts == [988, 12] and fit.error == 0.25
+}
+
+test "amounts that would each round up still add up to 1000" {
+  fit = fit_to(4, Offset { lightness: 333.6, chroma: 333.7, hue: 332.7 })
+  expect fit.parts == [0, 333, 334, 333]
+}
+
+test "a trace is rounded to none or to one part" {
+  expect fit_to(4, Offset { lightness: 0.4, chroma: 0.6, hue: 0 }).parts == [999, 0, 1, 0]
+}
+
+test "a weak ink makes up for the rounding of a strong one" {
+  fit = best_fit(3, amounts => {
+    Offset {
+      lightness: amounts[1] + amounts[2] / 100.0 - 3.4,
+      chroma: (amounts[2] - 100.0) / 1000.0,
+      hue: 0,
+    }
+  })
+
+  // The unrounded best is 2.4 and 100, and plain rounding would leave an error of 0.4.
+  expect fit.parts == [858, 2, 140] and fit.error < 0.05
+}
+
+test "a minimum is found where an even blend is too dark to show the way" {
+  fit = best_fit(3, amounts => {
+    Offset {
+      lightness: (-amounts[0] / 5.0).exp() - F64(-2).exp(),
+      chroma: (-amounts[1] / 5.0).exp() - F64(-1).exp(),
+      hue: 0,
+    }
+  })
+
+  expect fit.parts == [10, 5, 985]
+}
+
+test "a pair's best split is found, however narrow its valley" {
+  split = each(0.0, 1.0, 617.0, 999.0, 1000.0)
+  fit = best_fit(2, amounts => Offset {
+    lightness: if amounts[0] == split { 0 } else { 9 },
+    chroma: 0,
+    hue: 0,
+  })
+
+  expect fit.error == 0.0
+}
