@@ -1,0 +1,60 @@
+// Tries every combination of inks, up to a given size.
+
+import parallel
+import ./colour { Offset }
+import ./recipe { Portion, Recipe }
+import ./rounding { Fit, best_fit }
+
+// Returns the closest recipe that was found for each set of inks. A set has none if it did best
+// without one of its inks. `miss_of` takes places in `names`, and an amount for each.
+pub fn closest_recipes(
+  names: [Text],
+  max_inks: Int,
+  miss_of: pure fn([Int], [F64]) -> Offset,
+) -> List<Recipe> {
+  claim every recipe in result { recipe.portions.size <= max_inks }
+
+  // A combination's fit may leave inks out, and so compete with a smaller combination's.
+  var closest = Map<List<Text>, Candidate>()
+  var combinations: List<List<Int>> = [[]]
+  for size in 0..min(max_inks, names.size) {
+    invariant every inks in combinations { inks.size == size }
+    invariant every _, kept in closest { kept.recipe.portions.size <= max_inks }
+
+    combinations = with_one_more(combinations, names.size)
+    fits =
+      parallel.map(combinations, inks => best_fit(inks.size, amounts => miss_of(inks, amounts)))
+    for at, inks in combinations {
+      recipe = recipe_of(inks.map(ink => names[ink]), fits[at])
+      used = recipe.portions.map(portion => portion.ink)
+      if closest.get(used) is some(kept) and kept.error <= fits[at].error { continue }
+      closest[used] = Candidate { recipe, error: fits[at].error }
+    }
+  }
+
+  closest.map((_, kept) => kept.recipe)
+}
+
+data Candidate { recipe: Recipe, error: F64 }
+
+// Extends each combination by each later ink, so that no set of inks comes up twice.
+fn with_one_more(combinations: [List<Int>], ink_count: Int) -> List<List<Int>> {
+  claim every longer in result {
+    any inks in combinations { longer.size == inks.size + 1 }
+  }
+
+  var extended = List<List<Int>>()
+  for inks in combinations {
+    first = if inks.last() is some(last) { last + 1 } else { 0 }
+    for ink in first..ink_count { extended.push(inks + [ink]) }
+  }
+
+  extended
+}
+
+fn recipe_of(names: [Text], fit: Fit) -> Recipe {
+  claim result.portions.size <= names.size
+
+  portions = List.filled_by(names.size, at => Portion { ink: names[at], parts: fit.parts[at] })
+  Recipe(portions) catch e { panic("a fit of different inks is a recipe, but {e}") }
+}
