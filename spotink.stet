@@ -11,6 +11,7 @@ import ./src/spectrum
 import ./src/target
 
 pub type Kitchen<n> = kitchen.Kitchen<n>
+pub type SearchOptions = kitchen.SearchOptions
 
 pub type Reading = measurements.Reading
 pub type InkReading = measurements.InkReading

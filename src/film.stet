@@ -1,5 +1,6 @@
 // Two-constant Kubelka-Munk theory, for a film of ink on paper.
 
+import ./recipe { total_parts }
 import ./spectrum { Spectrum }
 
 // Above this, a coefficient's square could overflow.
@@ -13,6 +14,11 @@ pub Film is vector
 
 pub fn Film.clear<n>() -> Film<n> {
   Film { absorption: Spectrum.flat(0.0), scattering: Spectrum.flat(0.0) }
+}
+
+// Adds an ink to a mixture, in parts per thousand.
+pub fn Film.mix_in<n>(edit self, ink: Film<n>, parts: F64) {
+  self += ink * (parts / F64(total_parts))
 }
 
 pub fn Film.reflectance_on<n>(self, paper: Spectrum<n>) -> Spectrum<n> {

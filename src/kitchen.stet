@@ -1,10 +1,11 @@
 // The package's calls, which put the other modules together.
 
 import ./colour { Lab }
+import ./combinations { closest_recipes }
 import ./film { Film }
 import ./light { Illuminant, Light }
 import ./measurements { Ink, Reading, Refusal, check_wavelengths, reflectance_of }
-import ./recipe { Recipe, total_parts }
+import ./recipe { Recipe }
 import ./spectrum { Spectrum }
 import ./target { Booth, Match, Target }
 
@@ -48,6 +49,11 @@ pub fn Kitchen.can_use<n>(self, name: Str) -> Bool {
   @ink_named(name) is some(ink) and @wavelengths.all(nm => ink.is_measured_at(nm))
 }
 
+// Returns the names of the inks that have a measurement at every sampled wavelength.
+pub fn Kitchen.usable_inks<n>(self) -> List<Text> { @ink_names().filter(name => @can_use(name)) }
+
+fn Kitchen.ink_names<n>(self) -> List<Text> { @inks.map(ink => ink.name) }
+
 fn Kitchen.ink_named<n>(self, name: Str) -> read Ink? { @inks.first_where(ink => ink.name == name) }
 
 // Says whether a refusal is true, and is about this ink.
@@ -78,9 +84,7 @@ pub fn Kitchen.predict<n>(self, recipe: Recipe) -> Spectrum<n> fails Refusal {
   }
 
   var mixture = Film<n>.clear()
-  for portion in recipe.portions {
-    mixture += @film_of(portion.ink) * (F64(portion.parts) / F64(total_parts))
-  }
+  for portion in recipe.portions { mixture.mix_in(@film_of(portion.ink), F64(portion.parts)) }
 
   mixture.reflectance_on(@paper)
 }
@@ -97,4 +101,50 @@ pub fn Kitchen.assess<n>(self, recipe: Recipe, target: Target) -> Match fails Re
   }
 
   Booth(target, @wavelengths).judge(recipe, @predict(recipe))
+}
+
+pub data SearchOptions {
+  // The most recipes to return.
+  count: Int = 5,
+
+  // The inks to choose from, if not the whole library.
+  inks: List<Text>? = none,
+}
+
+// Returns the recipes that come closest to the target, the best first, each with a different set of
+// inks. It's refused if an ink that it may choose lacks a measurement, since to skip that ink could
+// hide the best recipe. To search without such inks, give `usable_inks()` as the options' inks.
+pub fn Kitchen.search<n>(
+  self,
+  target: Target,
+  max_inks: Int,
+  options: SearchOptions = SearchOptions {},
+) -> List<Match> fails Refusal {
+  claim if succeeds {
+    every found in result { found.recipe.portions.size <= max_inks }
+  }
+
+  claim if succeeds {
+    every found in result { identical(found, @assess(found.recipe, target)) }
+  }
+
+  if max_inks < 1 { fail :bad_max_inks }
+  if options.count < 1 { fail :bad_count }
+  names = options.inks else @ink_names()
+  if names.is_empty() { fail :no_inks }
+  check_no_repeats(names)
+  films = names.map(name => @film_of(name))
+  booth = Booth(target, @wavelengths)
+
+  recipes = closest_recipes(names, max_inks, (inks, amounts) => {
+    var mixture = Film<n>.clear()
+    for at, ink in inks { mixture.mix_in(films[ink], amounts[at]) }
+    booth.miss(mixture.reflectance_on(@paper))
+  })
+
+  // Each recipe is judged afresh from its whole parts, so no number from the search is reported.
+  var matches = recipes.map(recipe => booth.judge(recipe, @predict(recipe)))
+  matches.sort_by(found => (found.error, found.recipe.portions.size))
+  matches.truncate(options.count)
+  matches
 }

@@ -25,6 +25,9 @@ pub type Refusal =
   | bad_thickness
   | unknown_ink(Text)
   | repeated_ink(Text)
+  | no_inks
+  | bad_max_inks
+  | bad_count
 
 Subject is Shown {
   fn text(self) -> Text {
@@ -48,6 +51,9 @@ Refusal is Shown {
       :bad_thickness => "the film's thickness has to be a finite number above 0"
       :unknown_ink(name) => "the ink {name} isn't in the library"
       :repeated_ink(name) => "the ink {name} is listed twice"
+      :no_inks => "there are no inks to choose from"
+      :bad_max_inks => "a recipe has to be allowed at least one ink"
+      :bad_count => "a search has to ask for at least one recipe"
     }
   }
 }

@@ -73,6 +73,9 @@ fn round(blend: Blend, free: [Int], settled: [Int], miss_of: fn([F64]) -> Offset
 
     // Rounding up can take more than the filler has, when the free inks are down to traces.
     if amounts[filler] < 0.0 { continue }
+
+    // allow(deep-input): there's one level for each ink, and a search that gets to k inks has already
+    // tried 2^k combinations.
     round(descend(amounts, others, miss_of), others, parts, miss_of, edit best)
   }
 }

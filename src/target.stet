@@ -1,6 +1,6 @@
 // The colour to match, and how a recipe is judged against it.
 
-import ./colour { Lab }
+import ./colour { Lab, Offset }
 import ./light { Illuminant, Light }
 import ./measurements { Reading, Refusal, reflectance_of }
 import ./recipe { Recipe }
@@ -37,6 +37,10 @@ pub fn Booth.new<n>(target: Target, wavelengths: [Int; n]) -> Booth<n> fails Ref
     second_light: second,
     second_wanted: second.colour_of(swatch),
   }
+}
+
+pub fn Booth.miss<n>(self, reflectance: Spectrum<n>) -> Offset {
+  @wanted.offset_to(@light.colour_of(reflectance))
 }
 
 pub fn Booth.judge<n>(self, recipe: Recipe, reflectance: Spectrum<n>) -> Match {

@@ -1,0 +1,110 @@
+import spotink { Illuminant, Ink, Reading, SearchOptions, Target }
+import ./shop { base_inks, flat, kitchen_of, patchy_ink, pigment, print_of, recipe_of, sampled }
+
+test "a print's own recipe is found again" {
+  kitchen = kitchen_of(base_inks())
+  recipe = recipe_of(
+    each<List<(Int, Str)>>(
+      [(1000, "cyan")],
+      [(997, "clear"), (3, "black")],
+      [(640, "yellow"), (335, "cyan"), (25, "black")],
+      [(850, "clear"), (7, "yellow"), (112, "magenta"), (31, "cyan")],
+    )
+  )
+
+  best = kitchen.search(print_of(kitchen, recipe), 4)[0]
+  expect best.recipe == recipe and best.error == 0.0
+}
+
+test "the search is under the target's own light" {
+  kitchen = kitchen_of(base_inks().first_items(4))
+  light = each(Illuminant.a, Illuminant.f11)
+  best = kitchen.search(Target { swatch: flat(0.3), light, second_light: :d65 }, 4)[0]
+  expect best.error < 0.2 and best.drift > 1.0
+}
+
+test "more inks never match worse, and the limit may be above the library's size" {
+  kitchen = kitchen_of(base_inks().first_items(4))
+  grey = Target { swatch: flat(0.3) }
+  errors = [1, 2, 3, 4, Int.max_value()].map(max_inks => kitchen.search(grey, max_inks)[0].error)
+  expect errors[0] > errors[1] > errors[2] > errors[3] and errors[3] == errors[4]
+}
+
+test "the count cuts the list short, and changes nothing else" {
+  kitchen = kitchen_of(base_inks())
+  grey = Target { swatch: flat(0.3) }
+  all = kitchen.search(grey, 1, SearchOptions { count: Int.max_value() })
+  expect all.size == 6
+  expect kitchen.search(grey, 1) == all[..5]
+}
+
+test "a tie goes to the recipe with fewer inks" {
+  kitchen = kitchen_of([
+    pigment("chalk", 550, 50, 0, 2),
+    pigment("clear", 550, 50, 0, 0),
+    pigment("white", 550, 50, 0, 1),
+  ])
+  found = kitchen.search(print_of(kitchen, recipe_of([(1000, "white")])), 2)
+  expect found.first_items(2).map(each => "{each.recipe}")
+    == ["1000 white", "500 chalk + 500 clear"]
+}
+
+test "an ink with a gap refuses the search, until it's left out" {
+  kitchen = kitchen_of([patchy_ink()] + base_inks().first_items(2))
+  grey = Target { swatch: flat(0.3) }
+  expect kitchen.search(grey, 2) fails :unmeasured(:ink("patchy"), 560)
+  expect kitchen.usable_inks() == ["clear", "yellow"]
+  found = kitchen.search(grey, 2, SearchOptions { inks: kitchen.usable_inks() })
+  expect found == kitchen_of(base_inks().first_items(2)).search(grey, 2)
+}
+
+test "a search that makes no sense is refused" {
+  kitchen = kitchen_of(base_inks())
+  grey = Target { swatch: flat(0.3) }
+  expect kitchen.search(grey, each(0, Int.min_value())) fails :bad_max_inks
+  expect kitchen.search(grey, 1, SearchOptions { count: 0 }) fails :bad_count
+  expect kitchen.search(grey, 1, SearchOptions { inks: ["gold"] }) fails :unknown_ink("gold")
+  expect kitchen.search(grey, 1, SearchOptions { inks: ["cyan", "cyan"] }) fails :repeated_ink(
+    "cyan"
+  )
+  expect kitchen.search(Target { swatch: flat(30) }, 1) fails :out_of_range(:swatch, 400)
+  expect kitchen_of([]).search(grey, 1) fails :no_inks
+}
+
+type MaxInks = Int where 1 <= it <= 4
+type Pigment { peak: u8, width: u8, strength: u8, scattering: u8 }
+
+fn Pigment.ink(self, name: Str) -> Ink {
+  pigment(
+    name,
+    400.0 + F64(@peak),
+    10.0 + F64(@width),
+    F64(@strength) / 4.0,
+    F64(@scattering) / 16.0,
+  )
+}
+
+test "any inks and any swatch give sound recipes, in order" (
+  pigments: [Pigment; 4],
+  levels: [u8; 16],
+  max_inks: MaxInks,
+) {
+  kitchen = kitchen_of(List.filled_by(4, at => pigments[at].ink("ink {at}")))
+  target = Target {
+    swatch: List.filled_by(16, at => Reading {
+      wavelength: sampled[at],
+      reflectance: F64(levels[at]) / 255.0,
+    }),
+  }
+
+  matches = kitchen.search(target, max_inks, SearchOptions { count: 99 })
+  expect matches.size >= 4
+  expect matches.map(found => found.error).is_sorted()
+  expect Set.of(matches.map(found => found.recipe.portions.map(portion => portion.ink))).size
+    == matches.size
+  for found in matches {
+    parts = found.recipe.portions.map(portion => portion.parts)
+    expect parts.size <= max_inks and parts.sum() == 1000 and parts.all(part => part > 0)
+    expect found == kitchen.assess(found.recipe, target)
+  }
+}
