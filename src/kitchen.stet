@@ -95,12 +95,25 @@ pub fn Kitchen.colour_of<n>(self, reflectance: Spectrum<n>, illuminant: Illumina
 }
 
 // Says how well a recipe, such as one from the shop's files, matches a target.
-pub fn Kitchen.assess<n>(self, recipe: Recipe, target: Target) -> Match fails Refusal {
-  claim if succeeds {
-    result.recipe == recipe and every portion in recipe.portions { @can_use(portion.ink) }
-  }
+pub fn Kitchen.assess<n, E>(
+  self,
+  recipe: Recipe,
+  target: Target,
+  cost: readonly fn(Recipe) -> Int fails E = no_cost,
+) -> Match fails Refusal | E {
+  claim if succeeds { @is_true_report(result, target) and result.recipe == recipe }
 
-  Booth(target, @wavelengths).judge(recipe, @predict(recipe))
+  Booth(target, @wavelengths).judge(recipe, @predict(recipe), cost(recipe))
+}
+
+pub fn no_cost(_recipe: Recipe) -> Int { 0 }
+
+// Says whether a match's colour and error are what its own whole parts are predicted to give.
+spec fn Kitchen.is_true_report<n>(self, found: Match, target: Target) -> Bool {
+  @predict(found.recipe) returns printed
+    and reflectance_of(:swatch, target.swatch, @wavelengths) returns swatch
+    and identical(found.colour, @colour_of(printed, target.light))
+    and identical(found.error, @colour_of(swatch, target.light).difference(found.colour))
 }
 
 pub data SearchOptions {
@@ -109,29 +122,37 @@ pub data SearchOptions {
 
   // The inks to choose from, if not the whole library.
   inks: List<Text>? = none,
+
+  // Errors up to this one count as a tie, so the cheapest of those recipes comes first.
+  tolerance: F64 = 0.0,
 }
 
-// Returns the recipes that come closest to the target, the best first, each with a different set of
-// inks. It's refused if an ink that it may choose lacks a measurement, since to skip that ink could
-// hide the best recipe. To search without such inks, give `usable_inks()` as the options' inks.
-pub fn Kitchen.search<n>(
+// Returns the recipes that come closest to the target, each with a different set of inks. The best
+// is first, and a tie goes to the lower price and then to fewer inks. `cost` prices a recipe in any
+// whole unit, such as cents a kilogram. If it fails, so does the search.
+//
+// The search is refused if an ink that it may choose lacks a measurement, since to skip that ink
+// could hide the best recipe. To do without such inks, give `usable_inks()` as the options' inks.
+pub fn Kitchen.search<n, E>(
   self,
   target: Target,
   max_inks: Int,
   options: SearchOptions = SearchOptions {},
-) -> List<Match> fails Refusal {
+  cost: readonly fn(Recipe) -> Int fails E = no_cost,
+) -> List<Match> fails Refusal | E {
   claim if succeeds {
     every found in result { found.recipe.portions.size <= max_inks }
   }
 
   claim if succeeds {
-    every found in result { identical(found, @assess(found.recipe, target)) }
+    every found in result { @is_true_report(found, target) }
   }
 
-  if max_inks < 1 { fail :bad_max_inks }
-  if options.count < 1 { fail :bad_count }
+  if max_inks < 1 { fail Refusal.bad_max_inks }
+  if options.count < 1 { fail Refusal.bad_count }
+  if not (options.tolerance >= 0.0) { fail Refusal.bad_tolerance }
   names = options.inks else @ink_names()
-  if names.is_empty() { fail :no_inks }
+  if names.is_empty() { fail Refusal.no_inks }
   check_no_repeats(names)
   films = names.map(name => @film_of(name))
   booth = Booth(target, @wavelengths)
@@ -143,8 +164,12 @@ pub fn Kitchen.search<n>(
   })
 
   // Each recipe is judged afresh from its whole parts, so no number from the search is reported.
-  var matches = recipes.map(recipe => booth.judge(recipe, @predict(recipe)))
-  matches.sort_by(found => (found.error, found.recipe.portions.size))
+  var matches = recipes.map(recipe => booth.judge(recipe, @predict(recipe), cost(recipe)))
+  matches.sort_by(found => rank(found, options.tolerance))
   matches.truncate(options.count)
   matches
+}
+
+fn rank(found: Match, tolerance: F64) -> (F64, Int, Int, F64) {
+  (max(found.error, tolerance), found.price, found.recipe.portions.size, found.error)
 }

@@ -28,6 +28,7 @@ pub type Refusal =
   | no_inks
   | bad_max_inks
   | bad_count
+  | bad_tolerance
 
 Subject is Shown {
   fn text(self) -> Text {
@@ -54,6 +55,7 @@ Refusal is Shown {
       :no_inks => "there are no inks to choose from"
       :bad_max_inks => "a recipe has to be allowed at least one ink"
       :bad_count => "a search has to ask for at least one recipe"
+      :bad_tolerance => "the tolerance has to be 0 or more"
     }
   }
 }

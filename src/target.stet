@@ -8,7 +8,7 @@ import ./spectrum { Spectrum }
 
 pub data Target { swatch: List<Reading>, light: Illuminant = :d50, second_light: Illuminant = :a }
 
-// The three numbers are CIEDE2000 differences.
+// The errors and the drift are CIEDE2000 differences.
 pub data Match {
   recipe: Recipe,
 
@@ -22,6 +22,9 @@ pub data Match {
   // The part of that which is due to the change of light. This is the CIE's metamerism index, with
   // the additive correction for the first light's error.
   drift: F64,
+
+  // What the caller's cost rule said, or 0 if there was none.
+  price: Int,
 }
 
 // A target's two lights, and the swatch's colour under each.
@@ -43,7 +46,7 @@ pub fn Booth.miss<n>(self, reflectance: Spectrum<n>) -> Offset {
   @wanted.offset_to(@light.colour_of(reflectance))
 }
 
-pub fn Booth.judge<n>(self, recipe: Recipe, reflectance: Spectrum<n>) -> Match {
+pub fn Booth.judge<n>(self, recipe: Recipe, reflectance: Spectrum<n>, price: Int) -> Match {
   colour = @light.colour_of(reflectance)
   second_colour = @second_light.colour_of(reflectance)
   Match {
@@ -52,5 +55,6 @@ pub fn Booth.judge<n>(self, recipe: Recipe, reflectance: Spectrum<n>) -> Match {
     error: @wanted.difference(colour),
     second_error: @second_wanted.difference(second_colour),
     drift: @second_wanted.difference(second_colour - (colour - @wanted)),
+    price,
   }
 }
