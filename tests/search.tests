@@ -1,4 +1,4 @@
-import spotink { Illuminant, Ink, Reading, SearchOptions, Target }
+import spotink { Illuminant, Ink, Kitchen, Reading, SearchOptions, Target }
 import ./shop { base_inks, flat, kitchen_of, patchy_ink, pigment, print_of, recipe_of, sampled }
 
 test "a print's own recipe is found again" {
@@ -107,4 +107,16 @@ test "any inks and any swatch give sound recipes, in order" (
     expect parts.size <= max_inks and parts.sum() == 1000 and parts.all(part => part > 0)
     expect found == kitchen.assess(found.recipe, target)
   }
+}
+
+test "measurements at the ends of their ranges still give recipes with finite errors" {
+  extremes = [(0.0, 0.0), (1e-300, 1e-300), (0.0, 1e150), (9e149, 0.0), (9e149, 1e150)]
+  inks = extremes.map(
+    ((strength, scattering)) => pigment("{strength} {scattering}", 500, 40, strength, scattering)
+  )
+  kitchen = Kitchen(sampled, flat(each(0.0, 1.0)), inks)
+  options = SearchOptions { count: 999 }
+  matches = kitchen.search(Target { swatch: flat(each(0.0, 0.5, 1.0)) }, 4, options)
+  expect matches.size >= 5
+  expect matches.all(found => (found.error + found.second_error + found.drift).is_finite())
 }

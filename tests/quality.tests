@@ -1,0 +1,51 @@
+// Compares the search with trying recipes one by one. Nothing here knows how the search works.
+import random
+import spotink { Kitchen, Portion, Recipe, Target }
+import ./shop { base_inks, flat, kitchen_of, pigment, print_of, recipe_of }
+
+// Swatches that the shop's inks didn't print, some of them beyond what those can reach.
+fn foreign_swatch(peak: F64, strength: F64) -> Target {
+  print_of(kitchen_of([pigment("theirs", peak, 60, strength, 0.2)]), recipe_of([(1000, "theirs")]))
+}
+
+fn error_of(kitchen: Kitchen<16>, parts: [Int], target: Target) -> F64 {
+  portions =
+    List.filled_by(parts.size, at => Portion { ink: kitchen.inks[at].name, parts: parts[at] })
+  kitchen.assess(Recipe(portions), target).error
+}
+
+test "no split of two inks beats the search" {
+  kitchen = kitchen_of(base_inks()[2..4])
+  target = each(foreign_swatch(580, 1.5), foreign_swatch(450, 0.4), Target { swatch: flat(0) })
+  errors = List.filled_by(1001, first => error_of(kitchen, [first, 1000 - first], target))
+  expect kitchen.search(target, 2)[0].error == errors.min()
+}
+
+test "no recipe of four inks in steps of 100 parts beats the search" {
+  kitchen = kitchen_of(base_inks().first_items(4))
+  target = foreign_swatch(each(420.0, 490.0, 560.0, 660.0), each(0.3, 5.0))
+  found = kitchen.search(target, 4)[0].error
+  for a in 0..=1000 by 100 {
+    for b in 0..=1000 - a by 100 {
+      for c in 0..=1000 - a - b by 100 {
+        expect found <= error_of(kitchen, [a, b, c, 1000 - a - b - c], target)
+      }
+    }
+  }
+}
+
+test "any print of up to four base inks is matched too closely to see" (seed: u64) {
+  var rng = random.new(seed), inks = base_inks()
+  rng.shuffle(edit inks)
+  kitchen = kitchen_of(inks.first_items(4))
+
+  // Cubing favours small amounts, where rounding matters most.
+  var portions = List<Portion>(), left = 1000
+  for at, ink in kitchen.inks {
+    parts = if at == 3 { left } else { left * rng.below(101).pow(3) / 1_000_000 }
+    portions.push(Portion { ink: ink.name, parts })
+    left -= parts
+  }
+
+  expect kitchen.search(print_of(kitchen, Recipe(portions)), 4)[0].error < 0.1
+}
