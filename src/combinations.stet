@@ -13,11 +13,13 @@ pub fn closest_recipes(
   miss_of: pure fn([Int], [F64]) -> Offset,
 ) -> List<Recipe> {
   claim every recipe in result { recipe.portions.size <= max_inks }
+  claim if max_inks >= 1 and names.size >= 1 { result.size >= 1 }
 
   // A combination's fit may leave inks out, and so compete with a smaller combination's.
   var closest = Map<List<Text>, Candidate>()
   var combinations: List<List<Int>> = [[]]
   for size in 0..min(max_inks, names.size) {
+    invariant if size == 0 { combinations == [[]] } else { closest.size >= 1 }
     invariant every inks in combinations { inks.size == size }
     invariant every _, kept in closest { kept.recipe.portions.size <= max_inks }
 
@@ -39,6 +41,7 @@ data Candidate { recipe: Recipe, error: F64 }
 
 // Extends each combination by each later ink, so that no set of inks comes up twice.
 fn with_one_more(combinations: [List<Int>], ink_count: Int) -> List<List<Int>> {
+  claim if combinations == [[]] { result.size == max(ink_count, 0) }
   claim every longer in result {
     any inks in combinations { longer.size == inks.size + 1 }
   }

@@ -54,7 +54,14 @@ pub fn Kitchen.usable_inks<n>(self) -> List<Text> { @ink_names().filter(name => 
 
 fn Kitchen.ink_names<n>(self) -> List<Text> { @inks.map(ink => ink.name) }
 
-fn Kitchen.ink_named<n>(self, name: Str) -> read Ink? { @inks.first_where(ink => ink.name == name) }
+fn Kitchen.ink_named<n>(self, name: Str) -> read Ink? {
+  claim (result is none) == every ink in @inks { ink.name != name }
+  claim if result is some(found) {
+    found.name == name and any ink in @inks { identical(ink, found) }
+  }
+
+  @inks.first_where(ink => ink.name == name)
+}
 
 // Says whether a refusal is true, and is about this ink.
 spec fn Kitchen.is_reason_against<n>(self, refusal: Refusal, name: Str) -> Bool {
@@ -140,6 +147,7 @@ pub fn Kitchen.search<n, E>(
   options: SearchOptions = SearchOptions {},
   cost: readonly fn(Recipe) -> Int fails E = no_cost,
 ) -> List<Match> fails Refusal | E {
+  claim if succeeds { 1 <= result.size <= options.count }
   claim if succeeds {
     every found in result { found.recipe.portions.size <= max_inks }
   }
