@@ -12,3 +12,15 @@
 4. A recipe with an ink that lacks a measurement is refused, and I'm told which ink and which wavelength.
 5. A predicted colour is the one that Kubelka-Munk theory and the CIE's tables give.
 6. I'm not given a visibly worse match than my inks can make.
+
+## Other rules
+- A reading at a wavelength that isn't sampled is ignored, whatever its value. A gap is never filled in from its neighbours.
+- The paper and the swatch need a reading at every sampled wavelength, as an ink does. Two readings at one sampled wavelength are refused.
+- A K or S that's negative or not a number, or that's above 1e150 once multiplied by the thickness, refuses the whole library. A missing one only refuses what uses that ink.
+- If an ink has several gaps, the refusal names the shortest wavelength. If several inks have gaps, it names the first in the recipe, or in the inks to choose from.
+- An ink with 0 parts is dropped from a recipe, so it doesn't count as used and isn't refused.
+- Ink names are compared exactly, and no two inks may share one.
+- Inks mix in proportion to their parts, with no correction for density or for the film's surface gloss.
+- To find a colour, reflectance is taken to be linear between samples and level beyond them, and is summed every 5 nm from 380 to 780 nm. At least one sampled wavelength has to be in that range.
+- A search returns the closest recipes however far off they are. It may return fewer than were asked for, since a set of inks that does best without one of them isn't listed.
+- The cost rule only orders the results. It's called once for each set of inks, on that set's closest recipe, and the parts aren't adjusted to lower the price.
