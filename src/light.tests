@@ -1,6 +1,8 @@
-import arrays
-
-fn spaced<n>(first: Int, step: Int) -> [Int; n] { arrays.filled_by(band => first + step * band) }
+fn spaced<n>(first: Int, step: Int) -> [Int; n] {
+  var wavelengths = [0; n]
+  for band in 0..n { wavelengths[band] = first + step * band }
+  wavelengths
+}
 
 fn white_total(sensitivity: [F64; cie.rows], illuminant: Illuminant) -> F64 {
   var total = 0.0
@@ -43,7 +45,7 @@ fn colour_of_ramp<n>(illuminant: Illuminant, wavelengths: [Int; n]) -> Lab {
 }
 
 fn ramp_ratio(sensitivity: [F64; cie.rows], illuminant: Illuminant) -> F64 {
-  seen: [F64; cie.rows] = arrays.filled_by(row => sensitivity[row] * ramp(380 + 5 * row))
+  seen = Spectrum<cie.rows>.of(row => sensitivity[row] * ramp(380 + 5 * row)).bands
   white_total(seen, illuminant) / white_total(sensitivity, illuminant)
 }
 

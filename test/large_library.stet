@@ -1,10 +1,13 @@
 // Searches a large library at a spectrophotometer's 36 wavelengths, for colours that it has
 // printed.
-import arrays
 import random
 import spotink { Ink, InkReading, Kitchen, Portion, Reading, Recipe, Target }
 
-const wavelengths: [Int; 36] = arrays.filled_by(band => 380 + 10 * band)
+const wavelengths = [
+  380, 390, 400, 410, 420, 430, 440, 450, 460, 470, 480, 490, 500, 510, 520, 530, 540, 550,
+  560, 570, 580, 590, 600, 610, 620, 630, 640, 650, 660, 670, 680, 690, 700, 710, 720, 730,
+]
+
 const ink_count = 24
 const max_inks = 4
 
