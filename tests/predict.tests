@@ -1,19 +1,55 @@
-import spotink { Ink, InkReading, Kitchen, Lab, Reading }
+import random
+import spotink { Ink, InkReading, Kitchen, Lab, Portion, Reading, Recipe }
 import ./shop { base_inks, flat, kitchen_of, patchy_ink, recipe_of, sampled }
 
 fn one_band(name: Str, absorption: F64, scattering: F64) -> Ink {
   Ink { name, readings: [InkReading { wavelength: 550, absorption, scattering }] }
 }
 
+// Kubelka's hyperbolic solution, which needs K and S above 0.
+fn textbook_reflectance(k: F64, s: F64, thickness: F64, paper: F64) -> F64 {
+  a = 1.0 + k / s
+  b = (a * a - 1.0).sqrt()
+  b_coth = b / (b * s * thickness).tanh()
+  (1.0 - paper * (a - b_coth)) / (a - paper + b_coth)
+}
+
 test "a mixture has the textbook's reflectance" {
   inks = [one_band("dark", 2.0, 0.2), one_band("white", 0.1, 3.0)]
   kitchen = Kitchen([550], [Reading { wavelength: 550, reflectance: 0.8 }], inks, thickness: 1.5)
   (k, s) = (0.3 * 2.0 + 0.7 * 0.1, 0.3 * 0.2 + 0.7 * 3.0)
-  a = 1.0 + k / s
-  b = (a * a - 1.0).sqrt()
-  b_coth = b / (b * s * 1.5).tanh()
   predicted = kitchen.predict(recipe_of([(300, "dark"), (700, "white")]))
-  expect predicted.bands[0].is_near((1.0 - 0.8 * (a - b_coth)) / (a - 0.8 + b_coth), 1e-12)
+  expect predicted.bands[0].is_near(textbook_reflectance(k, s, 1.5, 0.8), 1e-12)
+}
+
+fn unrelated_readings(edit rng: random.Rng) -> List<InkReading> {
+  sampled.map(wavelength => {
+    InkReading { wavelength, absorption: 0.01 + 3.0 * rng.float(), scattering: 0.01 + rng.float() }
+  })
+}
+
+test "each wavelength is predicted from its own K, S and paper" (seed: u64) {
+  var rng = random.new(seed)
+  paper = sampled.map(wavelength => Reading { wavelength, reflectance: rng.float() })
+  thickness = 0.1 + 2.0 * rng.float()
+  measured = List.filled_by(6, _ => unrelated_readings(edit rng))
+  inks = List.filled_by(6, at => Ink { name: "ink {at}", readings: measured[at].reversed() })
+  portions = [(4, 1), (0, 420), (5, 79), (2, 300), (3, 200)]
+  recipe = Recipe(portions.map(((at, parts)) => Portion { ink: inks[at].name, parts }))
+
+  predicted = Kitchen(sampled, paper.reversed(), inks, thickness).predict(recipe)
+  for band, reflectance in predicted.bands {
+    var k = 0.0, s = 0.0
+    for (at, parts) in portions {
+      k += measured[at][band].absorption * F64(parts) / 1000.0
+      s += measured[at][band].scattering * F64(parts) / 1000.0
+    }
+
+    expect reflectance.is_near(
+      textbook_reflectance(k, s, thickness, paper[band].reflectance),
+      1e-12,
+    )
+  }
 }
 
 test "clear ink has the paper's colour" {

@@ -1,8 +1,10 @@
 import spotink { Illuminant, Ink, Kitchen, Reading, SearchOptions, Target }
-import ./shop { base_inks, flat, kitchen_of, patchy_ink, pigment, print_of, recipe_of, sampled }
+import ./shop {
+  base_inks, cream_kitchen, flat, kitchen_of, patchy_ink, pigment, print_of, recipe_of, sampled,
+}
 
-test "a print's own recipe is found again" {
-  kitchen = kitchen_of(base_inks())
+test "a print's own recipe is found again, on white paper and on cream" {
+  kitchen = each(kitchen_of(base_inks()), cream_kitchen())
   recipe = recipe_of(
     each<List<(Int, Str)>>(
       [(1000, "cyan")],

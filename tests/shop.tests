@@ -37,6 +37,20 @@ pub fn flat(reflectance: F64) -> List<Reading> {
 
 pub fn kitchen_of(inks: [Ink]) -> Kitchen<16> { Kitchen(sampled, flat(0.85), inks) }
 
+// The base inks as a real shop might measure them. Each scatters blue more than red, the paper is
+// cream, and the film is thin.
+pub fn cream_kitchen() -> Kitchen<16> {
+  var inks = base_inks()
+  for edit ink in inks {
+    for edit reading in ink.readings {
+      reading.scattering *= 4.0 * (550.0 / F64(reading.wavelength)).powi(4)
+    }
+  }
+
+  paper = sampled.map(wavelength => Reading { wavelength, reflectance: F64(wavelength) / 800.0 })
+  Kitchen(sampled, paper, inks, thickness: 0.6)
+}
+
 pub fn recipe_of(portions: [(Int, Str)]) -> Recipe {
   Recipe(portions.map(((parts, ink)) => Portion { ink, parts }))
 }
