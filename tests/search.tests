@@ -1,4 +1,4 @@
-import spotink { Illuminant, Ink, Kitchen, Reading, SearchOptions, Target }
+import spotink { Illuminant, Ink, InkReading, Kitchen, Reading, SearchOptions, Target }
 import ./shop {
   base_inks, cream_kitchen, flat, kitchen_of, patchy_ink, pigment, print_of, recipe_of, sampled,
 }
@@ -30,6 +30,28 @@ test "more inks never match worse, and the limit may be above the library's size
   grey = Target { swatch: flat(0.3) }
   errors = [1, 2, 3, 4, Int.max_value()].map(max_inks => kitchen.search(grey, max_inks)[0].error)
   expect errors[0] > errors[1] > errors[2] > errors[3] and errors[3] == errors[4]
+}
+
+// Each ink absorbs at wavelengths where no other does, so it takes all of them to make a black.
+fn filters(ink_count: Int) -> List<Ink> {
+  List.filled_by(ink_count, at => Ink {
+    name: "filter {at}",
+    readings: List.filled_by(16, band => InkReading {
+      wavelength: sampled[band],
+      absorption: if band % ink_count == at { 20 } else { 0 },
+      scattering: 0,
+    }),
+  })
+}
+
+test "a colour that needs many inks gets as many as are allowed" {
+  ink_count = each(5..=8)
+  kitchen = kitchen_of(filters(ink_count))
+  black = Target { swatch: flat(0) }
+  whole = kitchen.search(black, ink_count)[0]
+  short = kitchen.search(black, ink_count - 1)[0]
+  expect whole.recipe.portions.size == ink_count and short.recipe.portions.size == ink_count - 1
+  expect whole.error + 1.0 < short.error
 }
 
 test "the count cuts the list short, and changes nothing else" {
