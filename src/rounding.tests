@@ -38,16 +38,33 @@ test "a weak ink makes up for the rounding of a strong one" {
   expect fit.parts == [858, 2, 140] and fit.error < 0.05
 }
 
-test "a minimum is found where an even blend is too dark to show the way" {
+test "a strong ink is rounded the far way, if only that can be made up for" {
+  // The unrounded best has 10 parts of the weak ink, and 2.4 or 2.6 of the strong one. The nearer
+  // whole number would need -30 of the weak ink, and so leaves an error of 0.3.
+  (weak_effect, wanted, expected) = each((-0.01, 2.3, [928, 3, 69]), (0.01, 2.7, [929, 2, 69]))
   fit = best_fit(3, amounts => {
     Offset {
-      lightness: (-amounts[0] / 5.0).exp() - F64(-2).exp(),
-      chroma: (-amounts[1] / 5.0).exp() - F64(-1).exp(),
+      lightness: amounts[1] + amounts[2] * weak_effect - wanted,
+      chroma: (amounts[2] - 10.0) / 1000.0,
       hue: 0,
     }
   })
 
-  expect fit.parts == [10, 5, 985]
+  expect fit.parts == expected and fit.error < 0.06
+}
+
+test "a minimum is found where an even blend is too dark to show the way" {
+  clear = each(0..3)
+  (first, second) = ((clear + 1) % 3, (clear + 2) % 3)
+  fit = best_fit(3, amounts => {
+    Offset {
+      lightness: (-amounts[first] / 5.0).exp() - F64(-2).exp(),
+      chroma: (-amounts[second] / 5.0).exp() - F64(-1).exp(),
+      hue: 0,
+    }
+  })
+
+  expect (fit.parts[first], fit.parts[second], fit.parts[clear]) == (10, 5, 985)
 }
 
 test "a pair's best split is found, however narrow its valley" {
