@@ -4,7 +4,7 @@ import ./colour { Lab }
 import ./combinations { closest_recipes }
 import ./film { Film }
 import ./light { Illuminant, Light }
-import ./measurements { Ink, Reading, Refusal, check_wavelengths, reflectance_of }
+import ./measurements { Ink, Reading, Refusal, check_wavelengths, is_well_measured, reflectance_of }
 import ./recipe { Recipe }
 import ./spectrum { Spectrum }
 import ./target { Booth, Match, Target }
@@ -63,16 +63,23 @@ fn Kitchen.ink_named<n>(self, name: Str) -> read Ink? {
   @inks.first_where(ink => ink.name == name)
 }
 
-// Says whether a refusal is true, and is about this ink.
+// Says whether a refusal is true, and is about this ink. A gap has to be the ink's first.
 spec fn Kitchen.is_reason_against<n>(self, refusal: Refusal, name: Str) -> Bool {
   if @ink_named(name) is some(ink) {
     refusal is :unmeasured(:ink(named), nm)
       and named == name
       and @wavelengths.has(nm)
       and every reading in ink.readings { reading.wavelength != nm }
+      and @wavelengths.first_where(each => not ink.is_measured_at(each)) == nm
   } else {
     refusal is :unknown_ink(named) and named == name
   }
+}
+
+// Says whether a refusal is a true one about the first of a recipe's inks that can't be used.
+spec fn Kitchen.is_reason_against_recipe<n>(self, refusal: Refusal, recipe: Recipe) -> Bool {
+  recipe.portions.first_where(portion => not @can_use(portion.ink)) is some(first)
+    and @is_reason_against(refusal, first.ink)
 }
 
 fn Kitchen.film_of<n>(self, name: Str) -> Film<n> fails Refusal {
@@ -86,9 +93,7 @@ fn Kitchen.film_of<n>(self, name: Str) -> Film<n> fails Refusal {
 // Predicts the reflectance of a recipe that's printed on the paper.
 pub fn Kitchen.predict<n>(self, recipe: Recipe) -> Spectrum<n> fails Refusal {
   claim succeeds == every portion in recipe.portions { @can_use(portion.ink) }
-  claim if fails Refusal(refusal) {
-    any portion in recipe.portions { @is_reason_against(refusal, portion.ink) }
-  }
+  claim if fails Refusal(refusal) { @is_reason_against_recipe(refusal, recipe) }
 
   var mixture = Film<n>.clear()
   for portion in recipe.portions { mixture.mix_in(@film_of(portion.ink), F64(portion.parts)) }
@@ -109,6 +114,15 @@ pub fn Kitchen.assess<n, E>(
   cost: readonly fn(Recipe) -> Int fails E = no_cost,
 ) -> Match fails Refusal | E {
   claim if succeeds { @is_true_report(result, target) and result.recipe == recipe }
+
+  // Any other failure is the cost rule's own.
+  claim (fails Refusal(_))
+    == not (is_well_measured(target.swatch, @wavelengths)
+      and every portion in recipe.portions { @can_use(portion.ink) })
+  claim if fails Refusal(refusal) {
+    refusal.is_true_of(:swatch, target.swatch, @wavelengths)
+      or @is_reason_against_recipe(refusal, recipe)
+  }
 
   Booth(target, @wavelengths).judge(recipe, @predict(recipe), cost(recipe))
 }

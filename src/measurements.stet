@@ -73,11 +73,53 @@ pub fn check_wavelengths(wavelengths: [Int]) fails Refusal {
   }
 }
 
+// Says whether each sampled wavelength has exactly one reading, and that it's from 0 to 1.
+pub spec fn is_well_measured(readings: [Reading], wavelengths: [Int]) -> Bool {
+  every nm in wavelengths {
+    readings.count(reading => reading.wavelength == nm) == 1 and every reading in readings {
+      if reading.wavelength == nm { 0.0 <= reading.reflectance <= 1.0 }
+    }
+  }
+}
+
+// Says whether a refusal names this subject, and a sampled wavelength that has the fault it says.
+pub spec fn Refusal.is_true_of(
+  self,
+  subject: Subject,
+  readings: [Reading],
+  wavelengths: [Int],
+) -> Bool {
+  match self {
+    :unmeasured(named, nm) => named == subject
+      and wavelengths.has(nm)
+      and every reading in readings { reading.wavelength != nm }
+    :measured_twice(named, nm) => named == subject
+      and wavelengths.has(nm)
+      and readings.count(reading => reading.wavelength == nm) >= 2
+    :out_of_range(named, nm) => named == subject
+      and wavelengths.has(nm)
+      and any reading in readings {
+        reading.wavelength == nm and not (0.0 <= reading.reflectance <= 1.0)
+      }
+    else => false
+  }
+}
+
 pub fn reflectance_of<n>(
   subject: Subject,
   readings: [Reading],
   wavelengths: [Int; n],
 ) -> Spectrum<n> fails Refusal {
+  claim succeeds == is_well_measured(readings, wavelengths)
+  claim if fails Refusal(refusal) { refusal.is_true_of(subject, readings, wavelengths) }
+  claim if succeeds {
+    every band, nm in wavelengths {
+      any reading in readings {
+        reading.wavelength == nm and identical(result.bands[band], reading.reflectance)
+      }
+    }
+  }
+
   var spectrum = Spectrum<n>.flat(0.0)
   for band, nm in wavelengths {
     found = readings.filter(reading => reading.wavelength == nm)
@@ -121,6 +163,7 @@ internal fn Ink.film<n>(self, wavelengths: [Int; n], thickness: F64) -> Film<n> 
       and named == @name
       and wavelengths.has(gap)
       and not @is_measured_at(gap)
+      and wavelengths.first_where(nm => not @is_measured_at(nm)) == gap
   }
 
   var unit = Film<n>.clear()
