@@ -13,6 +13,7 @@ pub fn closest_recipes(
   miss_of: pure fn([Int], [F64]) -> Offset,
 ) -> List<Recipe> {
   claim every recipe in result { recipe.portions.size <= max_inks }
+  claim every recipe in result { is_made_from(recipe, names) }
   claim if max_inks >= 1 and names.size >= 1 { result.size >= 1 }
 
   // A combination's fit may leave inks out, and so compete with a smaller combination's.
@@ -22,6 +23,7 @@ pub fn closest_recipes(
     invariant if size == 0 { combinations == [[]] } else { closest.size >= 1 }
     invariant every inks in combinations { inks.size == size }
     invariant every _, kept in closest { kept.recipe.portions.size <= max_inks }
+    invariant every _, kept in closest { is_made_from(kept.recipe, names) }
 
     combinations = with_one_more(combinations, names.size)
     fits =
@@ -35,6 +37,10 @@ pub fn closest_recipes(
   }
 
   closest.map((_, kept) => kept.recipe)
+}
+
+pub spec fn is_made_from(recipe: Recipe, names: [Text]) -> Bool {
+  every portion in recipe.portions { names.has(portion.ink) }
 }
 
 data Candidate { recipe: Recipe, error: F64 }
@@ -57,6 +63,7 @@ fn with_one_more(combinations: [List<Int>], ink_count: Int) -> List<List<Int>> {
 
 fn recipe_of(names: [Text], fit: Fit) -> Recipe {
   claim result.portions.size <= names.size
+  claim is_made_from(result, names)
 
   portions = List.filled_by(names.size, at => Portion { ink: names[at], parts: fit.parts[at] })
   Recipe(portions) catch e { panic("a fit of different inks is a recipe, but {e}") }

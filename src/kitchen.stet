@@ -36,9 +36,19 @@ pub fn Kitchen.new<n>(
   Kitchen { wavelengths, inks, paper: reflectance_of(:paper, paper, wavelengths), thickness }
 }
 
+spec fn are_distinct(names: [Text]) -> Bool {
+  every name in names { names.count_of(name) == 1 }
+}
+
 fn check_no_repeats(names: [Text]) fails Refusal {
+  claim succeeds == are_distinct(names)
+  claim if fails Refusal(refusal) { refusal is :repeated_ink(name) and names.count_of(name) >= 2 }
+
   var seen = Set<Text>()
-  for name in names {
+  for at, name in names {
+    invariant every other: Text { names[..at].count_of(other) == Int(seen.has(other)) }
+
+    prove names.count_of(name) == names[..at].count_of(name) + 1 + names[at + 1..].count_of(name)
     if seen.has(name) { fail :repeated_ink(name) }
     seen.add(name)
   }
@@ -88,6 +98,18 @@ fn Kitchen.film_of<n>(self, name: Str) -> Film<n> fails Refusal {
 
   ink = @ink_named(name) else fail :unknown_ink(name)
   ink.film(@wavelengths, @thickness)
+}
+
+fn Kitchen.films_of<n>(self, names: [Text]) -> List<Film<n>> fails Refusal {
+  claim succeeds == names.all(name => @can_use(name))
+  claim if fails Refusal(refusal) {
+    names.first_where(name => not @can_use(name)) is some(first)
+      and @is_reason_against(refusal, first)
+  }
+
+  var films = List<Film<n>>()
+  for name in names { films.push(@film_of(name)) }
+  films
 }
 
 // Predicts the reflectance of a recipe that's printed on the paper.
@@ -148,6 +170,51 @@ pub data SearchOptions {
   tolerance: F64 = 0.0,
 }
 
+// The inks that a search is told to choose from.
+spec fn Kitchen.choices<n>(self, options: SearchOptions) -> [Text] {
+  if options.inks is some(names) { names } else { @inks.map(ink => ink.name) }
+}
+
+// Says whether there's nothing wrong with what a search is asked.
+spec fn Kitchen.is_searchable<n>(
+  self,
+  target: Target,
+  max_inks: Int,
+  options: SearchOptions,
+) -> Bool {
+  names = @choices(options)
+  max_inks >= 1
+    and options.count >= 1
+    and options.tolerance >= 0.0
+    and names.size >= 1
+    and are_distinct(names)
+    and names.all(name => @can_use(name))
+    and is_well_measured(target.swatch, @wavelengths)
+}
+
+// Says whether a refusal is true of a search. One about an ink's measurements has to be about the
+// first of the choices that can't be used.
+spec fn Kitchen.is_reason_against_search<n>(
+  self,
+  refusal: Refusal,
+  target: Target,
+  max_inks: Int,
+  options: SearchOptions,
+) -> Bool {
+  names = @choices(options)
+  match refusal {
+    :bad_max_inks => max_inks < 1
+    :bad_count => options.count < 1
+    :bad_tolerance => not (options.tolerance >= 0.0)
+    :no_inks => names.size == 0
+    :repeated_ink(name) => names.count_of(name) >= 2
+    :unknown_ink(_) | :unmeasured(:ink(_), _) => names.first_where(name => not @can_use(name))
+        is some(first)
+      and @is_reason_against(refusal, first)
+    else => refusal.is_true_of(:swatch, target.swatch, @wavelengths)
+  }
+}
+
 // Returns the recipes that come closest to the target, each with a different set of inks. The best
 // is first, and a tie goes to the lower price and then to fewer inks. `cost` prices a recipe in any
 // whole unit, such as cents a kilogram. If it fails, so does the search.
@@ -163,11 +230,23 @@ pub fn Kitchen.search<n, E>(
 ) -> List<Match> fails Refusal | E {
   claim if succeeds { 1 <= result.size <= options.count }
   claim if succeeds {
+    every found in result {
+      every portion in found.recipe.portions { @choices(options).has(portion.ink) }
+    }
+  }
+
+  claim if succeeds {
     every found in result { found.recipe.portions.size <= max_inks }
   }
 
   claim if succeeds {
     every found in result { @is_true_report(found, target) }
+  }
+
+  // Any other failure is the cost rule's own.
+  claim (fails Refusal(_)) == not @is_searchable(target, max_inks, options)
+  claim if fails Refusal(refusal) {
+    @is_reason_against_search(refusal, target, max_inks, options)
   }
 
   if max_inks < 1 { fail Refusal.bad_max_inks }
@@ -176,7 +255,7 @@ pub fn Kitchen.search<n, E>(
   names = options.inks else @ink_names()
   if names.is_empty() { fail Refusal.no_inks }
   check_no_repeats(names)
-  films = names.map(name => @film_of(name))
+  films = @films_of(names)
   booth = Booth(target, @wavelengths)
 
   recipes = closest_recipes(names, max_inks, (inks, amounts) => {

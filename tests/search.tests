@@ -1,4 +1,4 @@
-import spotink { Illuminant, Ink, InkReading, Kitchen, Reading, SearchOptions, Target }
+import spotink { Illuminant, Ink, InkReading, Kitchen, Reading, Refusal, SearchOptions, Target }
 import ./shop {
   base_inks, cream_kitchen, flat, kitchen_of, patchy_ink, pigment, print_of, recipe_of, sampled,
 }
@@ -82,6 +82,29 @@ test "an ink with a gap refuses the search, until it's left out" {
   expect found == kitchen_of(base_inks().first_items(2)).search(grey, 2)
 }
 
+test "a search keeps to its choices, though another ink would match exactly" {
+  kitchen = kitchen_of(base_inks())
+  target = print_of(kitchen, recipe_of([(900, "clear"), (100, "black")]))
+  options = SearchOptions { inks: ["cyan", "clear", "orange"], count: 99 }
+  chosen = kitchen_of([3, 0, 5].map(at => kitchen.inks[at]))
+  expect kitchen.search(target, 3, options) == chosen.search(target, 3, SearchOptions { count: 99 })
+}
+
+test "of several bad inks, the refusal names the first that was given" {
+  kitchen = kitchen_of([patchy_ink(), Ink { name: "blank", readings: [] }] + base_inks())
+  grey = Target { swatch: flat(0.3) }
+  (first, second, expected) = each(
+    ("blank", "patchy", Refusal.unmeasured(:ink("blank"), 400)),
+    ("patchy", "blank", Refusal.unmeasured(:ink("patchy"), 560)),
+    ("gold", "patchy", Refusal.unknown_ink("gold")),
+  )
+
+  recipe = recipe_of([(800, "cyan"), (100, first), (100, second)])
+  expect kitchen.assess(recipe, grey) fails Refusal(refusal) and refusal == expected
+  options = SearchOptions { inks: ["cyan", first, second] }
+  expect kitchen.search(grey, 1, options) fails Refusal(refusal) and refusal == expected
+}
+
 test "a search that makes no sense is refused" {
   kitchen = kitchen_of(base_inks())
   grey = Target { swatch: flat(0.3) }
@@ -93,6 +116,7 @@ test "a search that makes no sense is refused" {
   )
   expect kitchen.search(Target { swatch: flat(30) }, 1) fails :out_of_range(:swatch, 400)
   expect kitchen_of([]).search(grey, 1) fails :no_inks
+  expect kitchen.search(grey, 1, SearchOptions { inks: [] }) fails :no_inks
 }
 
 type MaxInks = Int where 1 <= it <= 4
