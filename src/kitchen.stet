@@ -4,7 +4,9 @@ import ./colour { Lab }
 import ./combinations { closest_recipes }
 import ./film { Film }
 import ./light { Illuminant, Light }
-import ./measurements { Ink, Reading, Refusal, check_wavelengths, is_well_measured, reflectance_of }
+import ./measurements {
+  Ink, Reading, Refusal, check_wavelengths, is_sampling, is_well_measured, reflectance_of,
+}
 import ./recipe { Recipe }
 import ./spectrum { Spectrum }
 import ./target { Booth, Match, Target }
@@ -25,6 +27,14 @@ pub fn Kitchen.new<n>(
   take inks: List<Ink>,
   thickness: F64 = 1.0,
 ) -> Kitchen<n> fails Refusal {
+  // An ink's gaps are no reason to refuse the library.
+  claim succeeds
+    == (is_sampling(wavelengths)
+      and thickness > 0.0
+      and thickness.is_finite()
+      and are_distinct((old inks).map(ink => ink.name))
+      and is_well_measured(paper, wavelengths)
+      and every ink in old inks { ink.is_sound(wavelengths, thickness) })
   claim if succeeds {
     result.wavelengths == wavelengths and identical(result.inks, old inks)
   }

@@ -60,9 +60,20 @@ Refusal is Shown {
   }
 }
 
+// Says whether the wavelengths rise from above 0, and include a visible one.
+pub spec fn is_sampling(wavelengths: [Int]) -> Bool {
+  (every at, nm in wavelengths {
+    nm > if at == 0 { 0 } else { wavelengths[at - 1] }
+  }) and any nm in wavelengths { 380 <= nm <= 780 }
+}
+
 pub fn check_wavelengths(wavelengths: [Int]) fails Refusal {
+  claim succeeds == is_sampling(wavelengths)
+
   var previous = 0
-  for wavelength in wavelengths {
+  for at, wavelength in wavelengths {
+    invariant previous == if at == 0 { 0 } else { wavelengths[at - 1] }
+
     if wavelength <= previous { fail :wavelength_out_of_order(wavelength) }
     previous = wavelength
   }
@@ -132,8 +143,24 @@ pub fn reflectance_of<n>(
   spectrum
 }
 
+// Says whether no sampled wavelength has two readings, or a K or an S that's out of range.
+internal spec fn Ink.is_sound(self, wavelengths: [Int], thickness: F64) -> Bool {
+  every nm in wavelengths {
+    @readings.count(reading => reading.wavelength == nm) <= 1 and every reading in @readings {
+      if reading.wavelength == nm {
+        reading.absorption >= 0.0
+          and reading.absorption * thickness <= 1e150
+          and reading.scattering >= 0.0
+          and reading.scattering * thickness <= 1e150
+      }
+    }
+  }
+}
+
 // Checks the readings that the ink has. A missing one only matters once a recipe uses the ink.
 internal fn Ink.check(self, wavelengths: [Int], thickness: F64) fails Refusal {
+  claim succeeds == @is_sound(wavelengths, thickness)
+
   for nm in wavelengths {
     found = @readings.filter(reading => reading.wavelength == nm)
     if found.size > 1 { fail :measured_twice(:ink(@name), nm) }

@@ -87,3 +87,10 @@ test "a kitchen refuses bad measurements" {
   thickness = each(0.0, -1.0, F64.nan(), F64.infinity())
   expect Kitchen(sampled, flat(0.8), inks, thickness) fails :bad_thickness
 }
+
+test "every ink is checked, at the film's own thickness" {
+  paper = [Reading { wavelength: 550, reflectance: 0.8 }]
+  inks = [one_band("pale", 1, 1), one_band("dense", 1e149, 0)]
+  expect Kitchen([550], paper, inks, 1) succeeds
+  expect Kitchen([550], paper, inks, 100) fails :out_of_range(:ink("dense"), 550)
+}
