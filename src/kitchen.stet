@@ -161,12 +161,16 @@ pub fn Kitchen.assess<n, E>(
 
 pub fn no_cost(_recipe: Recipe) -> Int { 0 }
 
-// Says whether a match's colour and error are what its own whole parts are predicted to give.
+// Says whether a match's colour and errors are what its own whole parts are predicted to give.
 spec fn Kitchen.is_true_report<n>(self, found: Match, target: Target) -> Bool {
   @predict(found.recipe) returns printed
     and reflectance_of(:swatch, target.swatch, @wavelengths) returns swatch
     and identical(found.colour, @colour_of(printed, target.light))
     and identical(found.error, @colour_of(swatch, target.light).difference(found.colour))
+    and identical(
+      found.second_error,
+      @colour_of(swatch, target.second_light).difference(@colour_of(printed, target.second_light)),
+    )
 }
 
 pub data SearchOptions {
@@ -251,6 +255,16 @@ pub fn Kitchen.search<n, E>(
 
   claim if succeeds {
     every found in result { @is_true_report(found, target) }
+  }
+
+  // No price puts a recipe that's outside the tolerance ahead of a closer one.
+  claim if succeeds {
+    every later in 0..result.size {
+      every earlier in 0..later {
+        not (result[earlier].error > options.tolerance
+          and result[earlier].error > result[later].error)
+      }
+    }
   }
 
   // Any other failure is the cost rule's own.

@@ -27,6 +27,14 @@ test "within the tolerance the cheapest is first, and beyond it the closest" {
   expect matches[close..].map(found => found.error).is_sorted()
 }
 
+test "the count is applied after the price, so the cheapest isn't cut off" {
+  kitchen = kitchen_of(base_inks().first_items(5))
+  target = print_of(kitchen, recipe_of([(900, "clear"), (100, "black")]))
+  count = each(1, 2)
+  found = kitchen.search(target, 4, SearchOptions { tolerance: 1, count }, dear_black)
+  expect found == search_grey(1)[..count]
+}
+
 test "at one price, fewer inks come first and then the closer match" {
   options = SearchOptions { tolerance: F64.infinity(), count: 99 }
   matches = kitchen_of(base_inks().first_items(4)).search(Target { swatch: flat(0.3) }, 2, options)
