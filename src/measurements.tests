@@ -56,3 +56,16 @@ test "a coefficient that's repeated or out of range is refused" {
 }
 
 expect "{Refusal.unmeasured(:ink("red"), 550)}" == "the ink red has no measurement at 550 nm"
+
+test "a refusal's message says what to measure again, and where" {
+  (refusal, message) = each<(Refusal, Str)>(
+    (:unmeasured(:swatch, 400), "the swatch has no measurement at 400 nm"),
+    (:measured_twice(:paper, 410), "the paper has two measurements at 410 nm"),
+    (:out_of_range(:swatch, 420), "the swatch needs a reflectance from 0 to 1 at 420 nm"),
+    (:out_of_range(:ink("red"), 430), "the ink red needs a K and S from 0 to 1e150 at 430 nm"),
+    (:unknown_ink("gold"), "the ink gold isn't in the library"),
+    (:repeated_ink("red"), "the ink red is listed twice"),
+  )
+
+  expect "{refusal}" == message
+}
