@@ -71,9 +71,7 @@ pub fn check_wavelengths(wavelengths: [Int]) fails Refusal {
   claim succeeds == is_sampling(wavelengths)
 
   var previous = 0
-  for at, wavelength in wavelengths {
-    invariant previous == if at == 0 { 0 } else { wavelengths[at - 1] }
-
+  for wavelength in wavelengths {
     if wavelength <= previous { fail :wavelength_out_of_order(wavelength) }
     previous = wavelength
   }
