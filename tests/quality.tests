@@ -49,3 +49,14 @@ test "any print of up to four base inks is matched too closely to see" (seed: u6
 
   expect kitchen.search(print_of(kitchen, Recipe(portions)), 4)[0].error < 0.1
 }
+
+test "a tint of a few parts of very strong inks is found again" {
+  kitchen = kitchen_of([
+    pigment("clear", 550, 50, 0, 0),
+    pigment("magenta", 540, 50, 300, 0.05),
+    pigment("black", 550, 900, 300, 0.05),
+  ])
+
+  tint = recipe_of([(995, "clear"), (2, "magenta"), (3, "black")])
+  expect kitchen.search(print_of(kitchen, tint), 3)[0].recipe == tint
+}
