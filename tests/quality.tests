@@ -1,6 +1,6 @@
 // Compares the search with trying recipes one by one. Nothing here knows how the search works.
 import random
-import spotink { Kitchen, Portion, Recipe, Target }
+import spotink { Ink, Kitchen, Portion, Recipe, Target }
 import ./shop { base_inks, flat, kitchen_of, pigment, print_of, recipe_of }
 
 // Swatches that the shop's inks didn't print, some of them beyond what those can reach.
@@ -59,4 +59,35 @@ test "a tint of a few parts of very strong inks is found again" {
 
   tint = recipe_of([(995, "clear"), (2, "magenta"), (3, "black")])
   expect kitchen.search(print_of(kitchen, tint), 3)[0].recipe == tint
+}
+
+// Each order of magnitude from `low` to `high` is as likely as any other.
+fn any_scale(edit rng: random.Rng, low: F64, high: F64) -> F64 {
+  low * (high / low).pow(rng.float())
+}
+
+fn ink_of_strength(edit rng: random.Rng, name: Str, strength: F64) -> Ink {
+  (peak, width) = (420.0 + 250.0 * rng.float(), any_scale(edit rng, 30, 900))
+  pigment(name, peak, width, strength, any_scale(edit rng, 0.001, 1))
+}
+
+test "a print is matched too closely to see, whatever the strength of its inks" {
+  var rng = random.new(1)
+  strength = each(1.0, 10.0, 100.0, 300.0, 1000.0)
+  colourants = each(2, 3)
+  for _ in 0..100 {
+    var inks: List<Ink> = [pigment("clear", 550, 50, 0, 0)], portions = List<Portion>()
+    for at in 0..colourants {
+      inks.push(ink_of_strength(edit rng, "ink {at}", strength))
+
+      // This keeps the print from a pale tint to a deep shade, and away from solid black.
+      parts = (any_scale(edit rng, 100, 3000) / strength).to_int_clamped(1, 333)
+      portions.push(Portion { ink: "ink {at}", parts })
+    }
+
+    portions.push(Portion { ink: "clear", parts: 1000 - portions.sum(portion => portion.parts) })
+    rng.shuffle(edit inks)
+    kitchen = kitchen_of(inks)
+    expect kitchen.search(print_of(kitchen, Recipe(portions)), inks.size)[0].error < 1.0
+  }
 }
