@@ -21,7 +21,7 @@ pub fn best_fit(ink_count: Int, miss_of: fn([F64]) -> Offset) -> Fit {
     for first in 0..total_parts { best.keep_better(topped_up([first, 0], 1, miss_of)) }
   } else if ink_count > 2 {
     inks = List.filled_by(ink_count, ink => ink)
-    for start in starts(ink_count) {
+    for start in starts(ink_count, miss_of) {
       round(descend(start, inks, miss_of), inks, no_parts, miss_of, edit best)
     }
   }
@@ -31,16 +31,32 @@ pub fn best_fit(ink_count: Int, miss_of: fn([F64]) -> Offset) -> Fit {
 
 // The error can have several minima, and a blend of strong inks can be so dark that no change to it
 // shows. So the descent starts from an even blend, and from a light tint of each ink with the rest.
-fn starts(ink_count: Int) -> List<List<F64>> {
-  tint = 30.0
+fn starts(ink_count: Int, miss_of: fn([F64]) -> Offset) -> List<List<F64>> {
   var blends: List<List<F64>> = [List.filled(ink_count, F64(total_parts) / F64(ink_count))]
   for base in 0..ink_count {
-    var amounts = List.filled(ink_count, tint / F64(ink_count - 1))
-    amounts[base] = F64(total_parts) - tint
-    blends.push(amounts)
+    tint = tinted(base, ink_count, tint_parts / F64(ink_count - 1))
+    blends.push(tint)
+
+    // With very strong inks, even that tint may be too dark. No recipe that has all of these inks
+    // is a lighter tint than one part of each, however strong they are.
+    shift = miss_of(tint) - miss_of(tinted(base, ink_count, 0.0))
+    if shift.length() > max_light_shift { blends.push(tinted(base, ink_count, 1.0)) }
   }
 
   blends
+}
+
+// The parts that the other inks have between them in a tint.
+const tint_parts = 30.0
+
+// A tint counts as light while it's within this colour difference of its base.
+const max_light_shift = 5.0
+
+// Gives each of the other inks the same amount, and the base what's left.
+fn tinted(base: Int, ink_count: Int, amount: F64) -> List<F64> {
+  var amounts = List.filled(ink_count, amount)
+  amounts[base] = F64(total_parts) - amount * F64(ink_count - 1)
+  amounts
 }
 
 // Rounds one free ink down and up, lets the others make up for it, and goes on to the next. It
