@@ -54,6 +54,17 @@ test "of two inks that are alike, the cheaper wins" {
   expect "{matches[0].recipe}" == "1000 {cheap}"
 }
 
+fn dear_twin(recipe: Recipe) -> Int {
+  recipe.portions.sum(portion => portion.parts * if portion.ink == "twin" { 9 } else { 1 })
+}
+
+test "an ink isn't split with a dearer one that's just like it" {
+  (clear, black) = (base_inks()[0], base_inks()[4])
+  kitchen = kitchen_of([clear, black, Ink { ..black, name: "twin" }])
+  best = kitchen.search(Target { swatch: flat(0.1) }, 3, cost: dear_twin)[0]
+  expect "{best.recipe}" == "821 clear + 179 black"
+}
+
 test "a cost rule may read the library that's being searched" {
   kitchen = kitchen_of(base_inks())
   found = kitchen.assess(
