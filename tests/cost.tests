@@ -1,3 +1,4 @@
+import random
 import spotink { Ink, Kitchen, Match, Recipe, SearchOptions, Target }
 import ./shop { base_inks, flat, kitchen_of, print_of, recipe_of }
 
@@ -63,6 +64,38 @@ test "an ink isn't split with a dearer one that's just like it" {
   kitchen = kitchen_of([clear, black, Ink { ..black, name: "twin" }])
   best = kitchen.search(Target { swatch: flat(0.1) }, 3, cost: dear_twin)[0]
   expect "{best.recipe}" == "821 clear + 179 black"
+}
+
+fn print_alike(kitchen: Kitchen<16>, first: Recipe, second: Recipe) -> Bool {
+  (kitchen.predict(first) - kitchen.predict(second)).bands.all(gap => gap.abs() < 1e-13)
+}
+
+test "of recipes that print alike, the cheaper is first and then the one with fewer inks" (
+  seed: u64,
+) {
+  var rng = random.new(seed), inks = base_inks()[1..].map(ink => ink)
+  rng.shuffle(edit inks)
+
+  // The twin is another supplier's copy of an ink, or that ink ready mixed with clear.
+  var twin = Ink { ..inks[0], name: "twin" }
+  strength = [1.0, 0.5, 0.2][rng.below(3)]
+  for edit reading in twin.readings {
+    reading.absorption *= strength
+    reading.scattering *= strength
+  }
+
+  inks = [base_inks()[0], inks[0], inks[1], twin]
+  rng.shuffle(edit inks)
+  kitchen = kitchen_of(inks)
+  target = Target { swatch: flat(rng.float()) }
+  matches = kitchen.search(target, 4, SearchOptions { count: 99 }, dear_twin)
+  for at, later in matches {
+    for earlier in matches[..at] {
+      if not print_alike(kitchen, earlier.recipe, later.recipe) { continue }
+      expect (earlier.price, earlier.recipe.portions.size)
+        <= (later.price, later.recipe.portions.size)
+    }
+  }
 }
 
 test "a cost rule may read the library that's being searched" {
