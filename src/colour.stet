@@ -14,8 +14,9 @@ fn compress(ratio: F64) -> F64 {
   if ratio > 216.0 / 24389.0 { ratio.cbrt() } else { (24389.0 / 27.0 * ratio + 16.0) / 116.0 }
 }
 
-// The CIEDE2000 difference. About 1 is the least that a person notices.
-pub fn Lab.difference(self, other: Lab) -> F64 { @offset_to(other).length() }
+// The CIEDE2000 difference. About 1 is the least that a person notices. It's rounded to six decimal
+// places, so that two ways to mix one colour tie, though their arithmetic differs in its last bits.
+pub fn Lab.difference(self, other: Lab) -> F64 { (@offset_to(other).length() * 1e6).round() / 1e6 }
 
 // A colour difference with its direction, which tells a search which way to go.
 pub data Offset { lightness: F64, chroma: F64, hue: F64 }

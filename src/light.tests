@@ -34,7 +34,7 @@ test "a flat spectrum is the same grey under every light, however it's sampled" 
   illuminant = each(Illuminant.all)
   wavelengths = each([400, 550, 700], [300, 301, 900], [500, 503, 611], [1, 500, Int.max_value()])
   grey = Light(illuminant, wavelengths).colour_of(Spectrum.flat(0.125))
-  expect grey.difference(Lab { l: 42, a: 0, b: 0 }) < 1e-9
+  expect grey.offset_to(Lab { l: 42, a: 0, b: 0 }).length() < 1e-9
 }
 
 // This only bends at wavelengths that are sampled below, so interpolating it loses nothing.
@@ -57,7 +57,7 @@ test "coarse, fine and uneven samples give the colour of the plain sum over the 
     ramp_ratio(cie.z_bar, illuminant),
   )
 
-  expect colour_of_ramp(illuminant, spaced<16>(400, 20)).difference(expected) < 1e-9
-  expect colour_of_ramp(illuminant, spaced<471>(360, 1)).difference(expected) < 1e-9
-  expect colour_of_ramp(illuminant, [400, 433, 587, 700]).difference(expected) < 1e-9
+  expect colour_of_ramp(illuminant, spaced<16>(400, 20)).offset_to(expected).length() < 1e-9
+  expect colour_of_ramp(illuminant, spaced<471>(360, 1)).offset_to(expected).length() < 1e-9
+  expect colour_of_ramp(illuminant, [400, 433, 587, 700]).offset_to(expected).length() < 1e-9
 }

@@ -1,5 +1,5 @@
 import random
-import spotink { Ink, InkReading, Kitchen, Lab, Portion, Reading, Recipe }
+import spotink { Ink, InkReading, Kitchen, Portion, Reading, Recipe }
 import ./shop { base_inks, flat, kitchen_of, patchy_ink, recipe_of, sampled }
 
 fn one_band(name: Str, absorption: F64, scattering: F64) -> Ink {
@@ -55,7 +55,7 @@ test "each wavelength is predicted from its own K, S and paper" (seed: u64) {
 test "clear ink has the paper's colour" {
   kitchen = Kitchen(sampled, flat(0.729), base_inks())
   colour = kitchen.colour_of(kitchen.predict(recipe_of([(1000, "clear")])), :d65)
-  expect colour.difference(Lab { l: 88.4, a: 0, b: 0 }) < 1e-9
+  expect colour.l.is_near(88.4, 1e-10) and colour.a.abs() < 1e-10 and colour.b.abs() < 1e-10
 }
 
 test "yellow and cyan make green" {
