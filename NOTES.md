@@ -1,6 +1,10 @@
 # Notes
 
 ## Open questions
+- **Is a rare miss of a reachable colour worth a slower search?** With three or more inks the search isn't exhaustive, and with strong inks it breaks rule 6 now and then (README.md says how often). Here that's allowed, to keep searches quick. There are two causes:
+  - Where one part in a thousand makes a visible difference, rounding each ink down and up can leave an error of up to about 2. Trying ten more whole parts each way removed those misses in a trial, but made some searches about five times as slow.
+  - For a dark colour, every descent can settle on the wrong mixture. With the tests' `pigment`, a print of 610 clear, 270 of (620, 70, 58, 0.5) and 120 of (480, 100, 3, 0) gets an error of 2.4. Only trying every recipe would rule that out, and three inks have half a million.
+- **Should a search spend the tolerance to lower the price?** Here it prices only the closest recipe of each set of inks. So for a print of the tests' cyan, with a tolerance of 2, it offers 1000 cyan and never 925 cyan + 75 clear, which is within the tolerance and cheaper if clear is. The alternative is to search the parts for price too, which would call the cost rule many times for each set.
 - **What should a search do when an ink that it may use lacks a measurement?** The spec refuses the recipe, and says nothing of the search. Here the whole search is refused, naming the ink and the wavelength, since skipping the ink could hide the best recipe. The caller can search again without it.
 - **What is drift?** Here it's how far a recipe moves against the swatch when the light changes, so a recipe with the swatch's own spectrum has none. The plain difference under the second light is reported beside it.
 - **Should reflectance above 1 be accepted?** Brightened paper can read above 1 in the blue, but Kubelka-Munk theory doesn't cover fluorescence, and a number above 1 may be a percentage. Here it's refused, so such paper has to be measured with a UV filter.
