@@ -1,14 +1,7 @@
 # Notes
 
 ## Open questions
-- **Is a rare miss of a reachable colour worth a slower search?** With three or more inks the search isn't exhaustive, and with strong inks it breaks rule 6 now and then (README.md says how often). Here that's allowed, to keep searches quick. There are two causes:
-  - Where one part in a thousand makes a visible difference, rounding each ink down and up can leave an error of up to about 2. Trying ten more whole parts each way removed those misses in a trial, but made some searches about five times as slow.
-  - For a dark colour, every descent can settle on the wrong mixture. With the tests' `pigment`, a print of 610 clear, 270 of (620, 70, 58, 0.5) and 120 of (480, 100, 3, 0) gets an error of 2.4. Only trying every recipe would rule that out, and three inks have half a million.
-- **Should a search spend the tolerance to lower the price?** Here it prices only the closest recipe of each set of inks. So for a print of the tests' cyan, with a tolerance of 2, it offers 1000 cyan and never 925 cyan + 75 clear, which is within the tolerance and cheaper if clear is. The alternative is to search the parts for price too, which would call the cost rule many times for each set.
-- **What should a search do when an ink that it may use lacks a measurement?** The spec refuses the recipe, and says nothing of the search. Here the whole search is refused, naming the ink and the wavelength, since skipping the ink could hide the best recipe. The caller can search again without it.
-- **What is drift?** Here it's how far a recipe moves against the swatch when the light changes, so a recipe with the swatch's own spectrum has none. The plain difference under the second light is reported beside it.
-- **Should reflectance above 1 be accepted?** Brightened paper can read above 1 in the blue, but Kubelka-Munk theory doesn't cover fluorescence, and a number above 1 may be a percentage. Here it's refused, so such paper has to be measured with a UV filter.
-- **Does the search have to find the smallest error when nothing comes close?** For a swatch that's far beyond the inks' reach, CIEDE2000 can score a near grey of the wrong hue better than a duller colour of the right one, since it was made for small differences. The search sometimes misses such a minimum, which breaks rule 6 if that's judged by the number alone. Here that's allowed, since neither recipe is a match, and more starts would slow every search.
+- **Does a line of 0 g count as repeating an ink?** Here it's dropped before the batch is checked, so 10 g clear + 0 g clear is accepted. `Recipe(…)` refuses the same thing in parts, as it always has.
 
 ## Rules that must always hold
 1. A recipe's parts are never negative, and add up to exactly 1000.
@@ -16,7 +9,10 @@
 3. The error that I'm told is the error of the parts that I'll weigh out.
 4. A recipe with an ink that lacks a measurement is refused, and I'm told which ink and which wavelength. Good input is never refused.
 5. A predicted colour is the one that Kubelka-Munk theory and the CIE's tables give.
-6. I'm not given a visibly worse match than my inks can make.
+6. I'm not given a visibly worse match than my inks can make, apart from a search's rare misses with strong inks or with a colour that's out of reach. README.md has their measured limits. A correction is sought as carefully.
+7. A correction only adds. The resulting batch is exactly the old one plus the additions, which never exceed the room.
+8. A correction never has more inks than I allowed, or adds one that I didn't offer.
+9. Each error that I'm told of a correction belongs to the very grams, or filed parts, beside it.
 
 ## Other rules
 - A reading at a wavelength that isn't sampled is ignored, whatever its value. A gap is never filled in from its neighbours.
@@ -29,3 +25,9 @@
 - To find a colour, reflectance is taken to be linear between samples and level beyond them, and is summed every 5 nm from 380 to 780 nm. At least one sampled wavelength has to be in that range.
 - A search returns the closest recipes however far off they are. It may return fewer than were asked for, since a set of inks that does best without one of them isn't listed.
 - The cost rule only orders the results. It's called once for each set of inks, on that set's closest recipe, and the parts aren't adjusted to lower the price.
+- A correction's expected Lab colour under each light is the drawdown's, plus the prediction for the new weights' exact proportions, minus that for the old. It isn't limited to colours that can exist.
+- Each set of added inks gives its closest correction, and the lighter of two with equal errors. It's left out unless it's closer than each that adds only some of its inks, or none. Adding nothing is always a candidate.
+- Corrections come in order of error. Equal errors tie, and so do all that are no larger than the tolerance, or at most 0.1 above the smallest. A tie goes to fewer added inks, then fewer added grams, then the smaller error.
+- A recipe to file has each ink's share rounded down, and a spare part for each of the largest remainders. A tie goes to the ink that's earlier in the library.
+- An ink of 0 grams is dropped from a batch. A batch is refused if it's then empty, has a negative weight, repeats an ink or has more inks than allowed. So are negative room, a batch and room of over 10,000,000 g, and whatever a search would refuse.
+- A batch's inks are checked as a recipe's are, even those that may not be added, and the drawdown is checked as a swatch is.
