@@ -2,6 +2,7 @@
 
 pub module
 
+import ./src/batch
 import ./src/colour
 import ./src/kitchen
 import ./src/light
@@ -22,6 +23,9 @@ pub type Refusal = measurements.Refusal
 pub type Recipe = recipe.Recipe
 pub type Portion = recipe.Portion
 pub type BadRecipe = recipe.BadRecipe
+
+pub type Batch = batch.Batch
+pub type Weight = batch.Weight
 
 pub type Spectrum<n> = spectrum.Spectrum<n>
 pub type Illuminant = light.Illuminant

@@ -5,7 +5,8 @@ import ./combinations { closest_recipes }
 import ./film { Film }
 import ./light { Illuminant, Light }
 import ./measurements {
-  Ink, Reading, Refusal, check_wavelengths, is_sampling, is_well_measured, reflectance_of,
+  Ink, Reading, Refusal, are_distinct, check_no_repeats, check_wavelengths, is_sampling,
+  is_well_measured, reflectance_of,
 }
 import ./recipe { Recipe }
 import ./spectrum { Spectrum }
@@ -44,24 +45,6 @@ pub fn Kitchen.new<n>(
   check_no_repeats(inks.map(ink => ink.name))
   for ink in inks { ink.check(wavelengths, thickness) }
   Kitchen { wavelengths, inks, paper: reflectance_of(:paper, paper, wavelengths), thickness }
-}
-
-spec fn are_distinct(names: [Text]) -> Bool {
-  every name in names { names.count_of(name) == 1 }
-}
-
-fn check_no_repeats(names: [Text]) fails Refusal {
-  claim succeeds == are_distinct(names)
-  claim if fails Refusal(refusal) { refusal is :repeated_ink(name) and names.count_of(name) >= 2 }
-
-  var seen = Set<Text>()
-  for at, name in names {
-    invariant every other: Text { names[..at].count_of(other) == Int(seen.has(other)) }
-
-    prove names.count_of(name) == names[..at].count_of(name) + 1 + names[at + 1..].count_of(name)
-    if seen.has(name) { fail :repeated_ink(name) }
-    seen.add(name)
-  }
 }
 
 // Says whether the library has this ink, with a measurement at every sampled wavelength.

@@ -29,6 +29,9 @@ pub type Refusal =
   | bad_max_inks
   | bad_count
   | bad_tolerance
+  | empty_batch
+  | negative_weight(Text)
+  | too_heavy
 
 Subject is Shown {
   fn text(self) -> Text {
@@ -56,6 +59,9 @@ Refusal is Shown {
       :bad_max_inks => "a recipe has to be allowed at least one ink"
       :bad_count => "a search has to ask for at least one recipe"
       :bad_tolerance => "the tolerance has to be 0 or more"
+      :empty_batch => "the batch has no ink in it"
+      :negative_weight(name) => "the ink {name} has a negative weight"
+      :too_heavy => "a batch and its room can't total over 10,000,000 g"
     }
   }
 }
@@ -200,4 +206,22 @@ internal fn Ink.film<n>(self, wavelengths: [Int; n], thickness: F64) -> Film<n> 
   }
 
   unit * thickness
+}
+
+pub spec fn are_distinct(names: [Text]) -> Bool {
+  every name in names { names.count_of(name) == 1 }
+}
+
+pub fn check_no_repeats(names: [Text]) fails Refusal {
+  claim succeeds == are_distinct(names)
+  claim if fails Refusal(refusal) { refusal is :repeated_ink(name) and names.count_of(name) >= 2 }
+
+  var seen = Set<Text>()
+  for at, name in names {
+    invariant every other: Text { names[..at].count_of(other) == Int(seen.has(other)) }
+
+    prove names.count_of(name) == names[..at].count_of(name) + 1 + names[at + 1..].count_of(name)
+    if seen.has(name) { fail :repeated_ink(name) }
+    seen.add(name)
+  }
 }

@@ -65,6 +65,9 @@ test "a refusal's message says what to measure again, and where" {
     (:out_of_range(:ink("red"), 430), "the ink red needs a K and S from 0 to 1e150 at 430 nm"),
     (:unknown_ink("gold"), "the ink gold isn't in the library"),
     (:repeated_ink("red"), "the ink red is listed twice"),
+    (:empty_batch, "the batch has no ink in it"),
+    (:negative_weight("red"), "the ink red has a negative weight"),
+    (:too_heavy, "a batch and its room can't total over 10,000,000 g"),
   )
 
   expect "{refusal}" == message

@@ -1,0 +1,42 @@
+// A pot of mixed ink, in whole grams.
+
+import ./measurements { Refusal, are_distinct, check_no_repeats }
+
+// The most that a batch may weigh, with all that may be added to it.
+pub const max_grams = 10_000_000
+
+pub data Weight { ink: Text, grams: Int }
+
+pub type Batch { pub readonly weights: List<Weight> }
+  claim every weight in @weights { weight.grams > 0 }
+  claim 1 <= @weights.sum(weight => weight.grams) <= 10_000_000
+
+// Makes a batch, and leaves out any ink that weighs nothing.
+pub fn Batch.new(weights: [Weight]) -> Batch fails Refusal {
+  spec inks = weights.filter(weight => weight.grams > 0).map(weight => weight.ink)
+
+  claim succeeds
+    == (weights.all(weight => weight.grams >= 0)
+      and 1 <= weights.sum(weight => weight.grams) <= 10_000_000
+      and are_distinct(inks))
+  claim if succeeds { result.weights == weights.filter(weight => weight.grams > 0) }
+
+  if weights.first_where(weight => weight.grams < 0) is some(bad) { fail :negative_weight(bad.ink) }
+  present = weights.filter(weight => weight.grams > 0)
+  if present.is_empty() { fail :empty_batch }
+  check_no_repeats(present.map(weight => weight.ink))
+  if present.sum(weight => i128(weight.grams)) > max_grams { fail :too_heavy }
+  Batch { weights: present }
+}
+
+pub fn Batch.total_grams(self) -> Int { @weights.sum(weight => weight.grams) }
+
+pub Batch is Equal
+
+pub Weight is Shown {
+  fn text(self) -> Text { "{@grams} g {@ink}" }
+}
+
+pub Batch is Shown {
+  fn text(self) -> Text { @weights.map(weight => "{weight}").join(" + ") }
+}
