@@ -1,6 +1,7 @@
 // A pot of mixed ink, in whole grams.
 
 import ./measurements { Refusal, are_distinct, check_no_repeats }
+import ./recipe { Portion, Recipe, total_parts }
 
 // The most that a batch may weigh, with all that may be added to it.
 pub const max_grams = 10_000_000
@@ -30,6 +31,22 @@ pub fn Batch.new(weights: [Weight]) -> Batch fails Refusal {
 }
 
 pub fn Batch.total_grams(self) -> Int { @weights.sum(weight => weight.grams) }
+
+// Rounds each ink's share down, and gives the spare parts to the largest remainders. `library` has
+// the names of all the inks, in the order that settles a tie and that the recipe has.
+internal fn Batch.to_recipe(self, library: [Text]) -> Recipe {
+  total = @total_grams()
+  weights =
+    @weights.sorted_by(weight => library.find(weight.ink) else panic("the ink is in the library"))
+  var portions =
+    weights.map(weight => Portion { ink: weight.ink, parts: weight.grams * total_parts / total })
+
+  spare = total_parts - portions.sum(portion => portion.parts)
+  var places = List.filled_by(weights.size, at => at)
+  places.sort_by(at => -(weights[at].grams * total_parts % total))
+  for at in places[..spare] { portions[at].parts += 1 }
+  Recipe(portions) catch e { panic("a batch's rounded shares are a recipe, but {e}") }
+}
 
 pub Batch is Equal
 
