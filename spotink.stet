@@ -4,6 +4,7 @@ pub module
 
 import ./src/batch
 import ./src/colour
+import ./src/correction
 import ./src/kitchen
 import ./src/light
 import ./src/measurements
@@ -33,3 +34,4 @@ pub type Lab = colour.Lab
 
 pub type Target = target.Target
 pub type Match = target.Match
+pub type Correction = correction.Correction

@@ -32,6 +32,16 @@ pub fn Batch.new(weights: [Weight]) -> Batch fails Refusal {
 
 pub fn Batch.total_grams(self) -> Int { @weights.sum(weight => weight.grams) }
 
+// Returns a weight's unrounded share of a total, in parts per thousand.
+pub fn parts_of(grams: F64, total: F64) -> F64 { grams * F64(total_parts) / total }
+
+// Checks that the batch can be corrected within these limits.
+internal fn Batch.check_limits(self, room: Int, max_inks: Int) fails Refusal {
+  if @weights.size > max_inks { fail :too_many_inks }
+  if room < 0 { fail :negative_room }
+  if room > max_grams - @total_grams() { fail :too_heavy }
+}
+
 // Rounds each ink's share down, and gives the spare parts to the largest remainders. `library` has
 // the names of all the inks, in the order that settles a tie and that the recipe has.
 internal fn Batch.to_recipe(self, library: [Text]) -> Recipe {

@@ -1,7 +1,9 @@
 // The package's calls, which put the other modules together.
 
+import ./batch { Batch, parts_of }
 import ./colour { Lab }
 import ./combinations { closest_recipes }
+import ./correction { Correction, Drawdown }
 import ./film { Film }
 import ./light { Illuminant, Light }
 import ./measurements {
@@ -139,7 +141,8 @@ pub fn Kitchen.assess<n, E>(
       or @is_reason_against_recipe(refusal, recipe)
   }
 
-  Booth(target, @wavelengths).judge(recipe, @predict(recipe), cost(recipe))
+  booth = Booth(target, @wavelengths)
+  booth.judge(recipe, booth.colours_of(@predict(recipe)), cost(recipe))
 }
 
 pub fn no_cost(_recipe: Recipe) -> Int { 0 }
@@ -256,12 +259,8 @@ pub fn Kitchen.search<n, E>(
     @is_reason_against_search(refusal, target, max_inks, options)
   }
 
-  if max_inks < 1 { fail Refusal.bad_max_inks }
-  if options.count < 1 { fail Refusal.bad_count }
-  if not (options.tolerance >= 0.0) { fail Refusal.bad_tolerance }
   names = options.inks else @ink_names()
-  if names.is_empty() { fail Refusal.no_inks }
-  check_no_repeats(names)
+  check_search(max_inks, options, names)
   films = @films_of(names)
   booth = Booth(target, @wavelengths)
 
@@ -272,12 +271,60 @@ pub fn Kitchen.search<n, E>(
   })
 
   // Each recipe is judged afresh from its whole parts, so no number from the search is reported.
-  var matches = recipes.map(recipe => booth.judge(recipe, @predict(recipe), cost(recipe)))
+  var matches =
+    recipes.map(recipe => booth.judge(recipe, booth.colours_of(@predict(recipe)), cost(recipe)))
   matches.sort_by(found => rank(found, options.tolerance))
   matches.truncate(options.count)
   matches
 }
 
+// `names` are the inks to choose from.
+fn check_search(max_inks: Int, options: SearchOptions, names: [Text]) fails Refusal {
+  if max_inks < 1 { fail Refusal.bad_max_inks }
+  if options.count < 1 { fail Refusal.bad_count }
+  if not (options.tolerance >= 0.0) { fail Refusal.bad_tolerance }
+  if names.is_empty() { fail Refusal.no_inks }
+  check_no_repeats(names)
+}
+
 fn rank(found: Match, tolerance: F64) -> (F64, Int, Int, F64) {
   (max(found.error, tolerance), found.price, found.recipe.portions.size, found.error)
+}
+
+// Says what to add to a batch whose test print, on the kitchen's paper, gave the `drawdown`'s
+// readings. `room` is the most grams that may be added. Only the options' inks are added, but every
+// ink in the batch counts towards `max_inks`.
+pub fn Kitchen.correct<n>(
+  self,
+  batch: Batch,
+  drawdown: [Reading],
+  target: Target,
+  room: Int,
+  max_inks: Int,
+  options: SearchOptions = SearchOptions {},
+) -> List<Correction> fails Refusal {
+  names = options.inks else @ink_names()
+  check_search(max_inks, options, names)
+  _ = @films_of(names)
+  booth = Booth(target, @wavelengths)
+
+  batch.check_limits(room, max_inks)
+  film = @film_of_batch(batch)
+  measured = reflectance_of(:drawdown, drawdown, @wavelengths)
+  test_print = Drawdown(booth, measured, film.reflectance_on(@paper))
+
+  recipe = batch.to_recipe(@ink_names())
+  to_file = test_print.judge_recipe(recipe, @predict(recipe))
+  [test_print.judge([], batch, film.reflectance_on(@paper), to_file)]
+}
+
+// Mixes a batch's inks in their weights' exact proportions.
+fn Kitchen.film_of_batch<n>(self, batch: Batch) -> Film<n> fails Refusal {
+  total = F64(batch.total_grams())
+  var mixture = Film<n>.clear()
+  for weight in batch.weights {
+    mixture.mix_in(@film_of(weight.ink), parts_of(F64(weight.grams), total))
+  }
+
+  mixture
 }

@@ -5,7 +5,7 @@ import ./cie
 import ./film { Film, max_coefficient }
 import ./spectrum { Spectrum }
 
-// The reflectance of the paper or a swatch, from 0 to 1.
+// The reflectance of the paper, a swatch or a drawdown, from 0 to 1.
 pub data Reading { wavelength: Int, reflectance: F64 }
 
 // Kubelka and Munk's K and S for an undiluted ink, per unit of thickness.
@@ -13,7 +13,7 @@ pub data InkReading { wavelength: Int, absorption: F64, scattering: F64 }
 
 pub data Ink { name: Text, readings: List<InkReading> }
 
-pub type Subject = paper | swatch | ink(Text)
+pub type Subject = paper | swatch | drawdown | ink(Text)
 
 // The Int in a case is a wavelength.
 pub type Refusal =
@@ -31,6 +31,8 @@ pub type Refusal =
   | bad_tolerance
   | empty_batch
   | negative_weight(Text)
+  | too_many_inks
+  | negative_room
   | too_heavy
 
 Subject is Shown {
@@ -38,6 +40,7 @@ Subject is Shown {
     match self {
       :paper => "the paper"
       :swatch => "the swatch"
+      :drawdown => "the drawdown"
       :ink(name) => "the ink {name}"
     }
   }
@@ -61,6 +64,8 @@ Refusal is Shown {
       :bad_tolerance => "the tolerance has to be 0 or more"
       :empty_batch => "the batch has no ink in it"
       :negative_weight(name) => "the ink {name} has a negative weight"
+      :too_many_inks => "the batch already has more inks than are allowed"
+      :negative_room => "the room has to be 0 g or more"
       :too_heavy => "a batch and its room can't total over 10,000,000 g"
     }
   }

@@ -67,6 +67,9 @@ test "a refusal's message says what to measure again, and where" {
     (:repeated_ink("red"), "the ink red is listed twice"),
     (:empty_batch, "the batch has no ink in it"),
     (:negative_weight("red"), "the ink red has a negative weight"),
+    (:unmeasured(:drawdown, 650), "the drawdown has no measurement at 650 nm"),
+    (:too_many_inks, "the batch already has more inks than are allowed"),
+    (:negative_room, "the room has to be 0 g or more"),
     (:too_heavy, "a batch and its room can't total over 10,000,000 g"),
   )
 

@@ -27,8 +27,21 @@ pub data Match {
   price: Int,
 }
 
+// One print's colours under a target's two lights.
+pub data Colours { first: Lab, second: Lab }
+
+pub Colours is vector
+
+// How far a print is from the swatch, as a Match reports it.
+pub data Errors { first: F64, second: F64, drift: F64 }
+
 // A target's two lights, and the swatch's colour under each.
-pub type Booth<n> { light: Light<n>, wanted: Lab, second_light: Light<n>, second_wanted: Lab }
+pub type Booth<n> {
+  pub readonly light: Light<n>,
+  pub readonly wanted: Lab,
+  second_light: Light<n>,
+  second_wanted: Lab,
+}
 
 pub fn Booth.new<n>(target: Target, wavelengths: [Int; n]) -> Booth<n> fails Refusal {
   swatch = reflectance_of(:swatch, target.swatch, wavelengths)
@@ -46,15 +59,26 @@ pub fn Booth.miss<n>(self, reflectance: Spectrum<n>) -> Offset {
   @wanted.offset_to(@light.colour_of(reflectance))
 }
 
-pub fn Booth.judge<n>(self, recipe: Recipe, reflectance: Spectrum<n>, price: Int) -> Match {
-  colour = @light.colour_of(reflectance)
-  second_colour = @second_light.colour_of(reflectance)
+pub fn Booth.colours_of<n>(self, reflectance: Spectrum<n>) -> Colours {
+  Colours { first: @light.colour_of(reflectance), second: @second_light.colour_of(reflectance) }
+}
+
+pub fn Booth.errors_of<n>(self, colours: Colours) -> Errors {
+  Errors {
+    first: @wanted.difference(colours.first),
+    second: @second_wanted.difference(colours.second),
+    drift: @second_wanted.difference(colours.second - (colours.first - @wanted)),
+  }
+}
+
+pub fn Booth.judge<n>(self, recipe: Recipe, colours: Colours, price: Int) -> Match {
+  errors = @errors_of(colours)
   Match {
     recipe,
-    colour,
-    error: @wanted.difference(colour),
-    second_error: @second_wanted.difference(second_colour),
-    drift: @second_wanted.difference(second_colour - (colour - @wanted)),
+    colour: colours.first,
+    error: errors.first,
+    second_error: errors.second,
+    drift: errors.drift,
     price,
   }
 }

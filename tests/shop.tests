@@ -1,5 +1,5 @@
 // A made-up shop for the tests. Its inks have smooth absorption bands, as real pigments do.
-import spotink { Ink, InkReading, Kitchen, Portion, Reading, Recipe, Target }
+import spotink { Batch, Ink, InkReading, Kitchen, Portion, Reading, Recipe, Target, Weight }
 
 pub const sampled = [400, 420, 440, 460, 480, 500, 520, 540, 560, 580, 600, 620, 640, 660, 680, 700]
 
@@ -53,6 +53,10 @@ pub fn cream_kitchen() -> Kitchen<16> {
 
 pub fn recipe_of(portions: [(Int, Str)]) -> Recipe {
   Recipe(portions.map(((parts, ink)) => Portion { ink, parts }))
+}
+
+pub fn batch_of(weights: [(Int, Str)]) -> Batch {
+  Batch(weights.map(((grams, ink)) => Weight { ink, grams }))
 }
 
 // The target that a print of this recipe would make.
