@@ -32,6 +32,27 @@ pub fn Batch.new(weights: [Weight]) -> Batch fails Refusal {
 
 pub fn Batch.total_grams(self) -> Int { @weights.sum(weight => weight.grams) }
 
+// Returns how much of an ink the batch has, which may be 0.
+pub fn Batch.grams_of(self, ink: Str) -> Int { grams_in(@weights, ink) }
+
+pub fn grams_in(weights: [Weight], ink: Str) -> Int {
+  weights.sum(weight => if weight.ink == ink { weight.grams } else { 0 })
+}
+
+// Returns the batch with more ink in it. Inks that are new to it go last.
+internal fn Batch.with_added(self, additions: [Weight]) -> Batch {
+  var weights = copy @weights
+  for added in additions {
+    if weights.find_where(weight => weight.ink == added.ink) is some(at) {
+      weights[at].grams += added.grams
+    } else {
+      weights.push(added)
+    }
+  }
+
+  Batch(weights) catch e { panic("additions that fit the room leave a batch, but {e}") }
+}
+
 // Returns a weight's unrounded share of a total, in parts per thousand.
 pub fn parts_of(grams: F64, total: F64) -> F64 { grams * F64(total_parts) / total }
 

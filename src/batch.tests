@@ -56,3 +56,9 @@ test "any batch is filed as if each part went in turn to the ink that's owed mos
   expect batch.to_recipe(library)
     == Recipe(List.filled_by(5, at => Portion { ink: library[at], parts: parts[at] }))
 }
+
+test "an addition joins its own ink, or else goes last" {
+  additions = [Weight { ink: "green", grams: 4 }, Weight { ink: "red", grams: 3 }]
+  expect "{batch_of([(7, "red"), (20, "blue")]).with_added(additions)}"
+    == "10 g red + 20 g blue + 4 g green"
+}

@@ -14,9 +14,12 @@ fn compress(ratio: F64) -> F64 {
   if ratio > 216.0 / 24389.0 { ratio.cbrt() } else { (24389.0 / 27.0 * ratio + 16.0) / 116.0 }
 }
 
-// The CIEDE2000 difference. About 1 is the least that a person notices. It's rounded to six decimal
-// places, so that two ways to mix one colour tie, though their arithmetic differs in its last bits.
-pub fn Lab.difference(self, other: Lab) -> F64 { (@offset_to(other).length() * 1e6).round() / 1e6 }
+// The CIEDE2000 difference. About 1 is the least that a person notices.
+pub fn Lab.difference(self, other: Lab) -> F64 { @offset_to(other).difference() }
+
+// Differences are rounded, so that two ways to mix one colour tie, though their arithmetic differs
+// in its last bits.
+pub fn to_six_places(difference: F64) -> F64 { (difference * 1e6).round() / 1e6 }
 
 // A colour difference with its direction, which tells a search which way to go.
 pub data Offset { lightness: F64, chroma: F64, hue: F64 }
@@ -28,6 +31,8 @@ pub fn Offset.dot(self, other: Offset) -> F64 {
 }
 
 pub fn Offset.length(self) -> F64 { @dot(self).sqrt() }
+
+pub fn Offset.difference(self) -> F64 { to_six_places(@length()) }
 
 // Returns the offset whose length is the CIEDE2000 difference, as Sharma, Wu and Dalal (2005) give
 // it, with kL = kC = kH = 1.

@@ -1,7 +1,9 @@
 // Tries every combination of inks, up to a given size.
 
 import parallel
+import ./batch { Batch, Weight }
 import ./colour { Offset }
+import ./dosing { Dose, best_dose }
 import ./recipe { Portion, Recipe }
 import ./rounding { Fit, best_fit }
 
@@ -44,6 +46,40 @@ pub spec fn is_made_from(recipe: Recipe, names: [Text]) -> Bool {
 }
 
 data Candidate { recipe: Recipe, error: F64 }
+
+// Returns the closest additions that were found for each set of inks, starting with the empty set.
+// A set has none if it did best without one of its inks. `miss_of` takes places in `names`, and the
+// grams to add of each.
+pub fn closest_additions(
+  batch: Batch,
+  names: [Text],
+  room: Int,
+  max_inks: Int,
+  miss_of: pure fn([Int], [F64]) -> Offset,
+) -> List<List<Weight>> {
+  held = names.map(name => batch.grams_of(name))
+  max_new_inks = max_inks - batch.weights.size
+
+  var closest = Map<List<Text>, Addition>()
+  combinations = with_one_more([[]], names.size)
+    .filter(inks => inks.count(ink => held[ink] == 0) <= max_new_inks)
+  doses = parallel.map(combinations, inks => best_dose(room, grams => miss_of(inks, grams)))
+  for at, inks in combinations {
+    weights = weights_of(inks.map(ink => names[ink]), doses[at])
+    used = weights.map(weight => weight.ink)
+    if used.is_empty() { continue }
+    closest[used] = Addition { weights, dose: doses[at] }
+  }
+
+  [List<Weight>()] + closest.map((_, kept) => kept.weights)
+}
+
+data Addition { weights: List<Weight>, dose: Dose }
+
+fn weights_of(names: [Text], dose: Dose) -> List<Weight> {
+  weights = List.filled_by(names.size, at => Weight { ink: names[at], grams: dose.grams[at] })
+  weights.filter(weight => weight.grams > 0)
+}
 
 // Extends each combination by each later ink, so that no set of inks comes up twice.
 fn with_one_more(combinations: [List<Int>], ink_count: Int) -> List<List<Int>> {

@@ -1,7 +1,7 @@
 // What to add to a batch, and how that's judged from the batch's drawdown.
 
 import ./batch { Batch, Weight }
-import ./colour { Lab }
+import ./colour { Lab, Offset, to_six_places }
 import ./recipe { Recipe }
 import ./spectrum { Spectrum }
 import ./target { Booth, Colours, Match }
@@ -40,6 +40,11 @@ fn Drawdown.expected<n>(self, prediction: Spectrum<n>) -> Colours {
   @measured + (@booth.colours_of(prediction) - @predicted)
 }
 
+// Returns how far the expected colour is from the swatch, under just the first light.
+pub fn Drawdown.miss<n>(self, prediction: Spectrum<n>) -> Offset {
+  @booth.wanted.offset_to(@measured.first + (@booth.light.colour_of(prediction) - @predicted.first))
+}
+
 pub fn Drawdown.judge_recipe<n>(self, recipe: Recipe, prediction: Spectrum<n>) -> Match {
   @booth.judge(recipe, @expected(prediction), 0)
 }
@@ -62,4 +67,40 @@ pub fn Drawdown.judge<n>(
     drift: errors.drift,
     to_file,
   }
+}
+
+// Errors that are within this of the smallest tie with it.
+const tie_margin = 0.1
+
+// Returns the best corrections in order, leaving out any that does no better than a simpler one.
+// Each candidate has to add a different set of inks.
+pub fn shortlist(
+  take candidates: List<Correction>,
+  count: Int,
+  tolerance: F64,
+) -> List<Correction> {
+  smallest = candidates.map(found => found.error).min() else panic("adding nothing is a candidate")
+  tied_up_to = max(tolerance, to_six_places(smallest + tie_margin))
+  candidates.sort_by(found => rank(found, tied_up_to))
+
+  // Whatever makes a correction needless ranks ahead of it. If that was left out too, then
+  // something that was kept makes them both needless.
+  var kept = List<Correction>()
+  for found in take candidates {
+    if kept.size >= count { break }
+    if not kept.any(simpler => simpler.makes_needless(found)) { kept.push(found) }
+  }
+
+  kept
+}
+
+fn rank(found: Correction, tied_up_to: F64) -> (F64, Int, Int, F64) {
+  grams = found.additions.sum(added => added.grams)
+  (max(found.error, tied_up_to), found.additions.size, grams, found.error)
+}
+
+// Says whether this correction is as close as the other, and adds no ink that the other doesn't.
+fn Correction.makes_needless(self, other: Correction) -> Bool {
+  @error <= other.error
+    and @additions.all(added => other.additions.any(theirs => theirs.ink == added.ink))
 }

@@ -1,9 +1,9 @@
 // The package's calls, which put the other modules together.
 
-import ./batch { Batch, parts_of }
+import ./batch { Batch, Weight, parts_of }
 import ./colour { Lab }
-import ./combinations { closest_recipes }
-import ./correction { Correction, Drawdown }
+import ./combinations { closest_additions, closest_recipes }
+import ./correction { Correction, Drawdown, shortlist }
 import ./film { Film }
 import ./light { Illuminant, Light }
 import ./measurements {
@@ -160,13 +160,14 @@ spec fn Kitchen.is_true_report<n>(self, found: Match, target: Target) -> Bool {
 }
 
 pub data SearchOptions {
-  // The most recipes to return.
+  // The most recipes or corrections to return.
   count: Int = 5,
 
   // The inks to choose from, if not the whole library.
   inks: List<Text>? = none,
 
-  // Errors up to this one count as a tie, so the cheapest of those recipes comes first.
+  // Errors up to this one count as a tie, so the cheapest of those recipes comes first, or the
+  // simplest of those corrections.
   tolerance: F64 = 0.0,
 }
 
@@ -294,6 +295,9 @@ fn rank(found: Match, tolerance: F64) -> (F64, Int, Int, F64) {
 // Says what to add to a batch whose test print, on the kitchen's paper, gave the `drawdown`'s
 // readings. `room` is the most grams that may be added. Only the options' inks are added, but every
 // ink in the batch counts towards `max_inks`.
+//
+// Each correction adds a different set of inks, which may be none. The best is first, and a tie
+// goes to fewer added inks and then to fewer grams.
 pub fn Kitchen.correct<n>(
   self,
   batch: Batch,
@@ -305,7 +309,7 @@ pub fn Kitchen.correct<n>(
 ) -> List<Correction> fails Refusal {
   names = options.inks else @ink_names()
   check_search(max_inks, options, names)
-  _ = @films_of(names)
+  films = @films_of(names)
   booth = Booth(target, @wavelengths)
 
   batch.check_limits(room, max_inks)
@@ -313,9 +317,30 @@ pub fn Kitchen.correct<n>(
   measured = reflectance_of(:drawdown, drawdown, @wavelengths)
   test_print = Drawdown(booth, measured, film.reflectance_on(@paper))
 
-  recipe = batch.to_recipe(@ink_names())
+  batch_grams = F64(batch.total_grams())
+  candidates = closest_additions(batch, names, room, max_inks, (inks, grams) => {
+    total = batch_grams + grams.sum()
+    var mixture = Film<n>.clear()
+    mixture.mix_in(film, parts_of(batch_grams, total))
+    for at, ink in inks { mixture.mix_in(films[ink], parts_of(grams[at], total)) }
+    test_print.miss(mixture.reflectance_on(@paper))
+  })
+
+  // Each is judged afresh from its whole grams, so no number from the search is reported.
+  corrections = candidates.map(additions => @correction_of(batch, additions, test_print))
+  shortlist(corrections, options.count, options.tolerance)
+}
+
+fn Kitchen.correction_of<n>(
+  self,
+  batch: Batch,
+  additions: [Weight],
+  test_print: Drawdown<n>,
+) -> Correction fails Refusal {
+  corrected = batch.with_added(additions)
+  recipe = corrected.to_recipe(@ink_names())
   to_file = test_print.judge_recipe(recipe, @predict(recipe))
-  [test_print.judge([], batch, film.reflectance_on(@paper), to_file)]
+  test_print.judge(additions, corrected, @film_of_batch(corrected).reflectance_on(@paper), to_file)
 }
 
 // Mixes a batch's inks in their weights' exact proportions.

@@ -46,6 +46,47 @@ fn correct(
   kitchen().correct(batch, readings(drawdown), target(), room, max_inks, options)
 }
 
+fn added(found: Correction) -> Text { found.additions.map(weight => "{weight}").join(" + ") }
+
+fn only_clear() -> SearchOptions { SearchOptions { inks: ["clear"] } }
+
+test "a dark batch is let down with clear" {
+  found = correct(green_batch(), dark, options: only_clear())
+  expect found.map(added) == ["208 g clear", ""]
+  best = found[0]
+  expect "{best.batch}" == "691 g clear + 285 g yellow + 232 g cyan"
+  expect [best.error, best.second_error, best.drift].map(each => each.to_fixed(2))
+    == ["1.35", "1.54", "0.19"]
+  expect "{best.to_file.recipe}" == "572 clear + 236 yellow + 192 cyan"
+  expect best.to_file.error.to_fixed(2) == "1.36" and found[1].error.to_fixed(2) == "3.26"
+}
+
+test "no more is added than there's room for" {
+  best = correct(green_batch(), dark, room: 50, options: only_clear())[0]
+  expect added(best) == "50 g clear" and best.error.to_fixed(2) == "2.56"
+  expect "{best.to_file.recipe}" == "508 clear + 271 yellow + 221 cyan"
+  expect best.to_file.error.to_fixed(2) == "2.54"
+}
+
+test "within the tolerance, the simplest correction comes first" {
+  (tolerance, expected) = each((2.0, "208 g clear"), (4.0, ""), (F64.infinity(), ""))
+  expect added(correct(green_batch(), dark, options: SearchOptions { tolerance })[0]) == expected
+}
+
+test "the inks in the batch count towards the most allowed" {
+  found = correct(batch_of([(750, "clear"), (250, "cyan")]), [0.78, 0.52, 0.12], max_inks: 2)
+  expect found.all(each => each.batch.grams_of("yellow") == 0)
+  expect added(found[0]) == "500 g clear" and found[0].error.to_fixed(2) == "33.33"
+}
+
+test "the heaviest batch is corrected" {
+  batch = batch_of([(2_415_000, "clear"), (1_425_000, "yellow"), (1_160_000, "cyan")])
+  best = correct(batch, dark, room: 5_000_000, options: only_clear())[0]
+  expect best.additions is [clear] and 1_030_000 <= clear.grams <= 1_050_000
+  expect best.error.to_fixed(2) == "1.35"
+  expect correct(batch, dark, room: 5_000_001, options: only_clear()) fails :too_heavy
+}
+
 test "a batch whose drawdown matches is left as it is" {
   found = correct(green_batch(), swatch)
   expect found.size == 1 and found[0].additions.is_empty() and found[0].batch == green_batch()
