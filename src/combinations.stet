@@ -3,7 +3,7 @@
 import parallel
 import ./batch { Batch, Weight }
 import ./colour { Offset }
-import ./dosing { Dose, best_dose }
+import ./dosing { Dose, Pot, best_dose }
 import ./recipe { Portion, Recipe }
 import ./rounding { Fit, best_fit }
 
@@ -60,15 +60,26 @@ pub fn closest_additions(
   held = names.map(name => batch.grams_of(name))
   max_new_inks = max_inks - batch.weights.size
 
+  // As in a search, a dose may leave inks out, and so compete with a smaller combination's.
   var closest = Map<List<Text>, Addition>()
-  combinations = with_one_more([[]], names.size)
-    .filter(inks => inks.count(ink => held[ink] == 0) <= max_new_inks)
-  doses = parallel.map(combinations, inks => best_dose(room, grams => miss_of(inks, grams)))
-  for at, inks in combinations {
-    weights = weights_of(inks.map(ink => names[ink]), doses[at])
-    used = weights.map(weight => weight.ink)
-    if used.is_empty() { continue }
-    closest[used] = Addition { weights, dose: doses[at] }
+  var combinations: List<List<Int>> = [[]]
+
+  // Each added ink takes at least a gram of the room.
+  for _ in 0..min(room, names.size) {
+    combinations = with_one_more(combinations, names.size)
+    combinations.retain(inks => inks.count(ink => held[ink] == 0) <= max_new_inks)
+    doses = parallel.map(combinations, inks => {
+      pot = Pot { grams: batch.total_grams(), held: inks.map(ink => held[ink]), room }
+      best_dose(pot, grams => miss_of(inks, grams))
+    })
+
+    for at, inks in combinations {
+      weights = weights_of(inks.map(ink => names[ink]), doses[at])
+      used = weights.map(weight => weight.ink)
+      if used.is_empty() { continue }
+      if closest.get(used) is some(kept) and not doses[at].is_better_than(kept.dose) { continue }
+      closest[used] = Addition { weights, dose: doses[at] }
+    }
   }
 
   [List<Weight>()] + closest.map((_, kept) => kept.weights)

@@ -1,17 +1,33 @@
 // Finds the whole grams of a few inks that bring a batch closest to a target.
 
 import ./colour { Offset }
+import ./descent { Blend, descend }
+import ./recipe { total_parts }
+import ./rounding { neighbours, starts }
+
+// A batch's weight, how much of that is each of the inks to add, and the most that may be added.
+pub data Pot { grams: Int, held: List<Int>, room: Int }
 
 // Whole grams to add of each ink, some of which may be 0, and the error of exactly those grams.
 pub type Dose { pub readonly grams: List<Int>, pub readonly error: F64, pub readonly room: Int }
   claim @grams.all(each => each >= 0) and @grams.sum() <= @room
 
 // `miss_of` takes the grams to add of each ink.
-pub fn best_dose(room: Int, miss_of: fn([F64]) -> Offset) -> Dose {
-  require room >= 0
+pub fn best_dose(pot: Pot, miss_of: fn([F64]) -> Offset) -> Dose {
+  require pot.room >= 1, pot.held.size >= 1
 
-  var best = Dose { grams: [0], error: miss_of([0.0]).difference(), room }
-  climb(edit best, miss_of)
+  nothing = List.filled(pot.held.size, 0)
+  var best = Dose { grams: nothing, error: miss_of(nothing.map(F64)).difference(), room: pot.room }
+  if pot.held.size == 1 {
+    climb(edit best, miss_of)
+  } else {
+    inks = List.filled_by(pot.held.size, ink => ink)
+    stage = Stage { pot, settled: nothing, free: inks }
+    for start in starts(inks.size + 1, amounts => miss_of(stage.grams_of(amounts))) {
+      round(stage, stage.descend_from(start, miss_of), miss_of, edit best)
+    }
+  }
+
   best
 }
 
@@ -29,6 +45,60 @@ fn climb(edit best: Dose, miss_of: fn([F64]) -> Offset) {
 }
 
 fn stride(grams: Int) -> Int { 1 + grams / 1000 }
+
+// A dose of which some inks are settled in whole grams, and the rest are still free.
+//
+// The descent doesn't work in grams, whose effect fades as the pot fills. It shares out the room
+// that's left, in parts per thousand, between the free inks and, in the last place, more of what's
+// already in the pot. Then the amounts mix just as a recipe's do, and can't overfill the pot.
+data Stage { pot: Pot, settled: List<Int>, free: List<Int> }
+
+fn Stage.weight(self) -> F64 { F64(@pot.grams + @settled.sum()) }
+fn Stage.room(self) -> F64 { F64(@pot.room - @settled.sum()) }
+
+// Returns the grams to add that give the same mixture as the descent's amounts.
+fn Stage.grams_of(self, amounts: [F64]) -> List<F64> {
+  part = @room() / F64(total_parts)
+  scale = part * @weight() / (@weight() + part * amounts[@settled.size])
+  List.filled_by(@settled.size, ink => F64(@settled[ink]) + amounts[ink] * scale)
+}
+
+// Returns the amounts for the free inks' grams, which are cut down if they don't fit.
+fn Stage.amounts_of(self, grams: [F64]) -> List<F64> {
+  added = @free.sum(ink => grams[ink])
+  filled = max(@room() * (@weight() + added) / (@weight() + @room()), added)
+  var amounts = List.filled(grams.size, 0.0)
+  for ink in @free { amounts[ink] = F64(total_parts) * grams[ink] / filled }
+  amounts + [F64(total_parts) * (filled - added) / filled]
+}
+
+fn Stage.descend_from(self, start: [F64], miss_of: fn([F64]) -> Offset) -> Blend {
+  descend(start, @free + [@settled.size], amounts => miss_of(@grams_of(amounts)))
+}
+
+// Rounds the lightest free ink down and up, lets the others make up for it, and goes on to the
+// next.
+fn round(stage: Stage, blend: Blend, miss_of: fn([F64]) -> Offset, edit best: Dose) {
+  decreases stage.free.size
+
+  // Whole grams won't do better than the unrounded blend that they come from.
+  if blend.error() >= best.error { return }
+  grams = stage.grams_of(blend.amounts)
+  place = stage.free.find_min_by(each => grams[each]) else panic("there's a free ink")
+  ink = stage.free[place]
+  others = stage.free[..place] + stage.free[place + 1..]
+  for rounded in neighbours(grams[ink]) {
+    var next = Stage { ..stage, free: others }
+    next.settled[ink] = rounded
+    if others.is_empty() or next.room() <= 0.0 {
+      best.consider(next.settled, miss_of)
+    } else {
+      // allow(deep-input): there's one level for each ink, and a correction that gets to k inks has
+      // already tried 2^k combinations.
+      round(next, next.descend_from(next.amounts_of(grams), miss_of), miss_of, edit best)
+    }
+  }
+}
 
 // Changes to these grams, if they can be added and are better.
 fn Dose.consider(edit self, grams: [Int], miss_of: fn([F64]) -> Offset) {

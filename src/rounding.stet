@@ -31,7 +31,7 @@ pub fn best_fit(ink_count: Int, miss_of: fn([F64]) -> Offset) -> Fit {
 
 // The error can have several minima, and a blend of strong inks can be so dark that no change to it
 // shows. So the descent starts from an even blend, and from a light tint of each ink with the rest.
-fn starts(ink_count: Int, miss_of: fn([F64]) -> Offset) -> List<List<F64>> {
+pub fn starts(ink_count: Int, miss_of: fn([F64]) -> Offset) -> List<List<F64>> {
   var blends: List<List<F64>> = [List.filled(ink_count, F64(total_parts) / F64(ink_count))]
   for base in 0..ink_count {
     tint = tinted(base, ink_count, tint_parts / F64(ink_count - 1))
@@ -97,10 +97,10 @@ fn round(blend: Blend, free: [Int], settled: [Int], miss_of: fn([F64]) -> Offset
 }
 
 // Returns the whole numbers on either side, the nearer first.
-fn neighbours(amount: F64) -> List<Int> {
+pub fn neighbours(amount: F64) -> List<Int> {
   claim result.all(whole => whole >= 0)
 
-  below = amount.floor().to_int(0, total_parts) else panic("an amount is from 0 to 1000")
+  below = amount.floor().to_int(low: 0) else panic("an amount is 0 or more")
   excess = amount - F64(below)
   if excess == 0.0 {
     [below]

@@ -68,6 +68,20 @@ test "no more is added than there's room for" {
   expect best.to_file.error.to_fixed(2) == "2.54"
 }
 
+test "two inks are added where they do better than one" {
+  found = correct(green_batch(), dark, options: SearchOptions { count: 99 })
+  expect added(found[0]) == "246 g clear + 23 g cyan" and found[0].error.to_fixed(2) == "0.24"
+
+  // Yellow doesn't improve on clear alone.
+  expect not found.any(each => each.additions.map(weight => weight.ink) == ["clear", "yellow"])
+}
+
+test "an ink that's new to the batch is added, and can fill the room" {
+  best = correct(batch_of([(750, "clear"), (250, "cyan")]), [0.78, 0.52, 0.12])[0]
+  expect added(best) == "410 g yellow + 90 g cyan" and best.error.to_fixed(2) == "0.85"
+  expect "{best.batch}" == "750 g clear + 340 g cyan + 410 g yellow"
+}
+
 test "within the tolerance, the simplest correction comes first" {
   (tolerance, expected) = each((2.0, "208 g clear"), (4.0, ""), (F64.infinity(), ""))
   expect added(correct(green_batch(), dark, options: SearchOptions { tolerance })[0]) == expected
