@@ -3,7 +3,7 @@
 import ./colour { Offset }
 import ./descent { Blend, descend }
 import ./recipe { total_parts }
-import ./rounding { neighbours, starts }
+import ./rounding { starts }
 
 // A batch's weight, how much of that is each of the inks to add, and the most that may be added.
 pub data Pot { grams: Int, held: List<Int>, room: Int }
@@ -22,10 +22,14 @@ pub fn best_dose(pot: Pot, miss_of: fn([F64]) -> Offset) -> Dose {
     climb(edit best, miss_of)
   } else {
     inks = List.filled_by(pot.held.size, ink => ink)
-    stage = Stage { pot, settled: nothing, free: inks }
+    stage = Stage { pot, settled: nothing, free: inks, reach: reach_for(inks.size) }
     for start in starts(inks.size + 1, amounts => miss_of(stage.grams_of(amounts))) {
-      round(stage, stage.descend_from(start, miss_of), miss_of, edit best)
+      blend = stage.descend_from(start, miss_of)
+      if not best.is_beyond(blend) { round(stage, blend, miss_of, edit best) }
     }
+
+    lighten(stage, miss_of, edit best)
+    best.consider(lightest_alike(pot, best.grams), miss_of)
   }
 
   best
@@ -46,12 +50,13 @@ fn climb(edit best: Dose, miss_of: fn([F64]) -> Offset) {
 
 fn stride(grams: Int) -> Int { 1 + grams / 1000 }
 
-// A dose of which some inks are settled in whole grams, and the rest are still free.
+// A dose of which some inks are settled in whole grams, and the rest are still free. `reach` is how
+// many whole weights of a free ink are tried each way.
 //
 // The descent doesn't work in grams, whose effect fades as the pot fills. It shares out the room
 // that's left, in parts per thousand, between the free inks and, in the last place, more of what's
 // already in the pot. Then the amounts mix just as a recipe's do, and can't overfill the pot.
-data Stage { pot: Pot, settled: List<Int>, free: List<Int> }
+data Stage { pot: Pot, settled: List<Int>, free: List<Int>, reach: Int }
 
 fn Stage.weight(self) -> F64 { F64(@pot.grams + @settled.sum()) }
 fn Stage.room(self) -> F64 { F64(@pot.room - @settled.sum()) }
@@ -76,28 +81,88 @@ fn Stage.descend_from(self, start: [F64], miss_of: fn([F64]) -> Offset) -> Blend
   descend(start, @free + [@settled.size], amounts => miss_of(@grams_of(amounts)))
 }
 
-// Rounds the lightest free ink down and up, lets the others make up for it, and goes on to the
-// next.
+// Settles the free ink that the pot has least of, lets the others make up for it, and goes on to
+// the next.
+//
+// A gram can be a large share of a small batch, and more of every ink can give the same mixture in
+// finer steps. So this doesn't stop at the two nearest weights, but goes on outward from them for
+// as long as the others can make up for it.
 fn round(stage: Stage, blend: Blend, miss_of: fn([F64]) -> Offset, edit best: Dose) {
   decreases stage.free.size
 
-  // Whole grams won't do better than the unrounded blend that they come from.
-  if blend.error() >= best.error { return }
-  grams = stage.grams_of(blend.amounts)
-  place = stage.free.find_min_by(each => grams[each]) else panic("there's a free ink")
+  unrounded = stage.grams_of(blend.amounts)
+  place = stage.free.find_min_by(each => F64(stage.pot.held[each]) + unrounded[each])
+    else panic("there's a free ink")
   ink = stage.free[place]
-  others = stage.free[..place] + stage.free[place + 1..]
-  for rounded in neighbours(grams[ink]) {
-    var next = Stage { ..stage, free: others }
-    next.settled[ink] = rounded
-    if others.is_empty() or next.room() <= 0.0 {
-      best.consider(next.settled, miss_of)
-    } else {
+  below = unrounded[ink].floor().to_int() else panic("a weight is finite")
+  for (nearest, direction) in [(below, -1), (below + 1, 1)] {
+    var next = Stage { ..stage, free: stage.free[..place] + stage.free[place + 1..] }
+    var grams = copy unrounded
+    for distance in 0..stage.reach {
+      next.settled[ink] = nearest + direction * distance
+      if next.settled[ink] < 0 { break }
+      if next.free.is_empty() or next.room() <= 0.0 {
+        best.consider(next.settled, miss_of)
+        break
+      }
+
+      made_up = next.descend_from(next.amounts_of(grams), miss_of)
+      if best.is_beyond(made_up) { break }
+      grams = next.grams_of(made_up.amounts)
+
       // allow(deep-input): there's one level for each ink, and a correction that gets to k inks has
       // already tried 2^k combinations.
-      round(next, next.descend_from(next.amounts_of(grams), miss_of), miss_of, edit best)
+      round(next, made_up, miss_of, edit best)
     }
   }
+}
+
+// This reach keeps a rounding to about 1000 doses, until
+// there are so many inks that just the nearest weights make more.
+table reach_for(ink_count: Int) -> Int {
+  2    => 500
+  3    => 16
+  4    => 5
+  5    => 2
+  else => 1
+}
+
+// Says whether rounding a blend is pointless, as whole grams won't do better than the blend does.
+// The margin is for the descent stopping short, and lets a lighter dose with an equal error be
+// found.
+fn Dose.is_beyond(self, blend: Blend) -> Bool { blend.error() > @error * (1.0 + 1e-4) + 1e-6 }
+
+// In a heavy batch, many doses near the best have equal errors. This looks for a lighter one in
+// less room, and cuts the room by more for as long as that works.
+fn lighten(take stage: Stage, miss_of: fn([F64]) -> Offset, edit best: Dose) {
+  stage.reach = 1  // This rounds many times, and the wide search for a closer dose is over.
+  var cut = 1
+  while cut > 0 {
+    weight = best.grams.sum()
+    if cut < weight {
+      stage.pot.room = weight - cut
+      blend = stage.descend_from(stage.amounts_of(best.grams.map(F64)), miss_of)
+      if not best.is_beyond(blend) { round(stage, blend, miss_of, edit best) }
+    }
+
+    cut = if best.grams.sum() < weight { cut * 2 } else { cut / 2 }
+  }
+}
+
+// Returns the lightest dose that gives exactly the same mixture. That can only be another dose if
+// every ink in the batch may be added.
+fn lightest_alike(pot: Pot, grams: [Int]) -> List<Int> {
+  if pot.held.sum() < pot.grams { return grams }
+  mixed = List.filled_by(grams.size, ink => pot.held[ink] + grams[ink])
+  var divisor = 0, multiple = 0
+  for weight in mixed { divisor = divisor.gcd(weight) }
+  for ink, weight in mixed {
+    if weight > 0 {
+      multiple = max(multiple, pot.held[ink].ceil_div(weight / divisor))
+    }
+  }
+
+  List.filled_by(grams.size, ink => mixed[ink] / divisor * multiple - pot.held[ink])
 }
 
 // Changes to these grams, if they can be added and are better.

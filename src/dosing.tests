@@ -52,3 +52,29 @@ test "a weak ink makes up for the rounding of a strong one" {
   // The unrounded best is 2.4 and 100, and plain rounding would leave an error of 0.4.
   expect dose.grams == [2, 140]
 }
+
+// A batch of one ink, to which more of it and a second ink are added, to give that one a share.
+fn dose_to_share(batch: Int, room: Int, share: F64) -> Dose {
+  best_dose(Pot { grams: batch, held: [batch, 0], room }, grams => {
+    off_by(100.0 * (grams[1] / (F64(batch) + grams.sum()) - share))
+  })
+}
+
+test "a small batch is built up, so that a gram is a small enough step" {
+  expect dose_to_share(1, 500, 0.37).grams == [62, 37]
+  expect dose_to_share(10, 9_999_990, 0.0001).error == 0.0
+}
+
+test "of doses that give the same mixture, the lightest is taken" {
+  expect dose_to_share(10, each(500, 9_000_000), 0.25).grams == [2, 4]
+  expect dose_to_share(100_000, 9_000_000, 0.25).grams == [2, 33_334]
+}
+
+test "of several inks' equal errors, the lightest is taken" {
+  // Any 40,000 g or more will do, and the second ink goes twice as far as the first.
+  dose = best_dose(pot_of(2, 9_000_000), grams => {
+    off_by(max(40_000.0 - grams[0] - 2.0 * grams[1], 0.0) / 1000.0)
+  })
+
+  expect dose.grams == [0, 20_000]
+}

@@ -97,10 +97,10 @@ fn round(blend: Blend, free: [Int], settled: [Int], miss_of: fn([F64]) -> Offset
 }
 
 // Returns the whole numbers on either side, the nearer first.
-pub fn neighbours(amount: F64) -> List<Int> {
+fn neighbours(amount: F64) -> List<Int> {
   claim result.all(whole => whole >= 0)
 
-  below = amount.floor().to_int(low: 0) else panic("an amount is 0 or more")
+  below = amount.floor().to_int(0, total_parts) else panic("an amount is from 0 to 1000")
   excess = amount - F64(below)
   if excess == 0.0 {
     [below]
