@@ -1,7 +1,7 @@
 // Searches a large library at a spectrophotometer's 36 wavelengths, for colours that it has
-// printed.
+// printed, and then corrects the heaviest batch from it.
 import random
-import spotink { Ink, InkReading, Kitchen, Portion, Reading, Recipe, Target }
+import spotink { Batch, Ink, InkReading, Kitchen, Portion, Reading, Recipe, Target, Weight }
 
 const wavelengths = [
   380, 390, 400, 410, 420, 430, 440, 450, 460, 470, 480, 490, 500, 510, 520, 530, 540, 550,
@@ -23,6 +23,28 @@ fn random_ink(edit rng: random.Rng, name: Str) -> Ink {
   }
 }
 
+fn print_of(kitchen: Kitchen<36>, recipe: Recipe) -> List<Reading> {
+  bands = kitchen.predict(recipe).bands
+  List.filled_by(36, at => Reading { wavelength: wavelengths[at], reflectance: bands[at] })
+}
+
+// Five tonnes of three inks lack a fourth, and there's room for five tonnes more.
+fn corrects_heaviest_batch(kitchen: Kitchen<36>) -> Bool {
+  portions =
+    [(0, 700), (5, 200), (11, 100)].map(((at, parts)) => Portion { ink: "ink {at}", parts })
+  batch = Batch(portions.map(portion => Weight { ink: portion.ink, grams: portion.parts * 5000 }))
+  wanted = portions.map(portion => Portion { ..portion, parts: portion.parts * 4 / 5 })
+  target = Target {
+    swatch: print_of(kitchen, Recipe(wanted + [Portion { ink: "ink 18", parts: 200 }])),
+  }
+
+  start = Clock.monotonic()
+  best = kitchen.correct(batch, print_of(kitchen, Recipe(portions)), target, 5_000_000, max_inks)[0]
+  took = Clock.monotonic() - start
+  Console.print("adding {best.additions} leaves an error of {best.error}, after {took}")
+  best.additions == [Weight { ink: "ink 18", grams: 1_250_000 }] and took < 10s
+}
+
 fn main() -> u8 {
   var rng = random.new(1)
   inks = List.filled_by(ink_count, at => random_ink(edit rng, "ink {at}"))
@@ -33,14 +55,12 @@ fn main() -> u8 {
       Portion { ink: inks[first + offset].name, parts }
     }))
 
-    bands = kitchen.predict(printed).bands
-    swatch =
-      List.filled_by(36, at => Reading { wavelength: wavelengths[at], reflectance: bands[at] })
+    swatch = print_of(kitchen, printed)
     start = Clock.monotonic()
     best = kitchen.search(Target { swatch }, max_inks)[0]
     Console.print("{best.recipe} has an error of {best.error}, after {Clock.monotonic() - start}")
     if best.recipe != printed { return 1 }
   }
 
-  0
+  if corrects_heaviest_batch(kitchen) { 0 } else { 1 }
 }

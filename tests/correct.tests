@@ -101,6 +101,42 @@ test "the heaviest batch is corrected" {
   expect correct(batch, dark, room: 5_000_001, options: only_clear()) fails :too_heavy
 }
 
+test "a corrected batch can be corrected again" {
+  first = correct(green_batch(), dark, room: 50, options: only_clear())[0]
+  second = correct(first.batch, [0.11, 0.47, 0.13], options: only_clear())[0]
+  expect second.additions is [clear]
+    and second.batch == batch_of([(533 + clear.grams, "clear"), (285, "yellow"), (232, "cyan")])
+}
+
+test "an addition that changes nothing isn't listed" {
+  expect correct(batch_of([(40, "cyan")]), dark, max_inks: 1).map(added) == [""]
+
+  // Twin is clear under another name.
+  options = SearchOptions { inks: ["clear", "twin"] }
+  shop = kitchen([ink("twin", [0, 0, 0], 0)])
+  expect shop.correct(green_batch(), readings(dark), target(), 500, 4, options).map(added)
+    == ["208 g clear", "208 g twin", ""]
+}
+
+test "the limits may be as large as an Int" {
+  options = SearchOptions { count: Int.max_value() }
+  expect correct(green_batch(), dark, 500, Int.max_value(), options)
+    == correct(green_batch(), dark, options: SearchOptions { count: 8 })
+}
+
+test "measurements and weights at the ends of their ranges still give finite errors" {
+  shop = kitchen([ink("tar", [1e150, 1e150, 0], 0), ink("chalk", [0, 1e-300, 0], 1e150)])
+  batch = batch_of([(each(1, 9_999_000), each("clear", "tar", "chalk"))])
+  options = SearchOptions { inks: ["clear", "tar", "chalk"], count: 99 }
+  (drawdown, wanted) = each(([0.0, 0.0, 0.0], [1.0, 1.0, 1.0]), ([1.0, 0.0, 1.0], [0.0, 0.0, 0.0]))
+  room = 10_000_000 - batch.total_grams()
+  corrections =
+    shop.correct(batch, readings(drawdown), Target { swatch: readings(wanted) }, room, 3, options)
+  for found in corrections {
+    expect (found.error + found.second_error + found.drift + found.to_file.drift).is_finite()
+  }
+}
+
 test "a batch whose drawdown matches is left as it is" {
   found = correct(green_batch(), swatch)
   expect found.size == 1 and found[0].additions.is_empty() and found[0].batch == green_batch()
