@@ -33,16 +33,48 @@ pub fn Batch.new(weights: [Weight]) -> Batch fails Refusal {
 pub fn Batch.total_grams(self) -> Int { @weights.sum(weight => weight.grams) }
 
 // Returns how much of an ink the batch has, which may be 0.
-pub fn Batch.grams_of(self, ink: Str) -> Int { grams_in(@weights, ink) }
+pub fn Batch.grams_of(self, ink: Str) -> Int {
+  claim (result == 0) == @lacks(ink)
 
-pub fn grams_in(weights: [Weight], ink: Str) -> Int {
+  @weights.first_where(weight => weight.ink == ink)?.grams else 0
+}
+
+spec fn grams_in(weights: [Weight], ink: Str) -> Int {
   weights.sum(weight => if weight.ink == ink { weight.grams } else { 0 })
+}
+
+// Says whether this batch has exactly what another had of each ink, plus what was added of it.
+internal spec fn Batch.is_sum_of(self, before: Batch, additions: [Weight]) -> Bool {
+  every ink: Text {
+    grams_in(@weights, ink) == grams_in(before.weights, ink) + grams_in(additions, ink)
+  }
+}
+
+internal spec fn Batch.lacks(self, ink: Str) -> Bool {
+  every weight in @weights { weight.ink != ink }
 }
 
 // Returns the batch with more ink in it. Inks that are new to it go last.
 internal fn Batch.with_added(self, additions: [Weight]) -> Batch {
+  require every added in additions { added.grams > 0 }
+
+  claim result.is_sum_of(self, additions)
+  claim result.weights.size <= @weights.size + additions.count(added => @lacks(added.ink))
+  claim every weight in result.weights {
+    not @lacks(weight.ink) or any added in additions { added.ink == weight.ink }
+  }
+
   var weights = copy @weights
-  for added in additions {
+  for done, added in additions {
+    invariant every ink: Text {
+      grams_in(weights, ink) == grams_in(@weights, ink) + grams_in(additions[..done], ink)
+    }
+
+    invariant weights.size <= @weights.size + additions[..done].count(each => @lacks(each.ink))
+    invariant weights.size >= @weights.size
+    invariant every at, weight in @weights { weights[at].ink == weight.ink }
+    invariant every weight in weights { weight.grams > 0 }
+
     if weights.find_where(weight => weight.ink == added.ink) is some(at) {
       weights[at].grams += added.grams
     } else {
@@ -56,6 +88,16 @@ internal fn Batch.with_added(self, additions: [Weight]) -> Batch {
 // Returns a weight's unrounded share of a total, in parts per thousand.
 pub fn parts_of(grams: F64, total: F64) -> F64 { grams * F64(total_parts) / total }
 
+// Says whether a refusal is about a limit that's really broken.
+internal spec fn Batch.breaks_limit(self, refusal: Refusal, room: Int, max_inks: Int) -> Bool {
+  match refusal {
+    :too_many_inks => @weights.size > max_inks
+    :negative_room => room < 0
+    :too_heavy => @weights.sum(weight => weight.grams) + room > 10_000_000
+    else => false
+  }
+}
+
 // Checks that the batch can be corrected within these limits.
 internal fn Batch.check_limits(self, room: Int, max_inks: Int) fails Refusal {
   if @weights.size > max_inks { fail :too_many_inks }
@@ -66,6 +108,8 @@ internal fn Batch.check_limits(self, room: Int, max_inks: Int) fails Refusal {
 // Rounds each ink's share down, and gives the spare parts to the largest remainders. `library` has
 // the names of all the inks, in the order that settles a tie and that the recipe has.
 internal fn Batch.to_recipe(self, library: [Text]) -> Recipe {
+  claim every portion in result.portions { not @lacks(portion.ink) }
+
   total = @total_grams()
   weights =
     @weights.sorted_by(weight => library.find(weight.ink) else panic("the ink is in the library"))

@@ -57,6 +57,11 @@ pub fn closest_additions(
   max_inks: Int,
   miss_of: pure fn([Int], [F64]) -> Offset,
 ) -> List<List<Weight>> {
+  require room >= 0, batch.weights.size <= max_inks
+
+  claim result.size >= 1
+  claim every additions in result { is_allowed(additions, batch, names, room, max_inks) }
+
   held = names.map(name => batch.grams_of(name))
   max_new_inks = max_inks - batch.weights.size
 
@@ -66,6 +71,8 @@ pub fn closest_additions(
 
   // Each added ink takes at least a gram of the room.
   for _ in 0..min(room, names.size) {
+    invariant every _, kept in closest { is_allowed(kept.weights, batch, names, room, max_inks) }
+
     combinations = with_one_more(combinations, names.size)
     combinations.retain(inks => inks.count(ink => held[ink] == 0) <= max_new_inks)
     doses = parallel.map(combinations, inks => {
@@ -74,7 +81,14 @@ pub fn closest_additions(
     })
 
     for at, inks in combinations {
+      invariant every _, kept in closest { is_allowed(kept.weights, batch, names, room, max_inks) }
+
       weights = weights_of(inks.map(ink => names[ink]), doses[at])
+      prove doses[at].room == room and doses[at].grams.size == inks.size
+      prove inks.count(ink => held[ink] == 0) <= max_new_inks
+      prove inks.map(ink => names[ink]).count(name => batch.lacks(name)) <= max_new_inks
+      prove every weight in weights { weight.grams > 0 and names.has(weight.ink) }
+      prove weights.sum(weight => weight.grams) <= room
       used = weights.map(weight => weight.ink)
       if used.is_empty() { continue }
       if closest.get(used) is some(kept) and not doses[at].is_better_than(kept.dose) { continue }
@@ -85,9 +99,30 @@ pub fn closest_additions(
   [List<Weight>()] + closest.map((_, kept) => kept.weights)
 }
 
+// Says whether these only add, and keep to the inks, the room and the number of inks.
+pub spec fn is_allowed(
+  additions: [Weight],
+  batch: Batch,
+  names: [Text],
+  room: Int,
+  max_inks: Int,
+) -> Bool {
+  (every added in additions { added.grams > 0 and names.has(added.ink) })
+    and additions.sum(added => added.grams) <= room
+    and batch.weights.size + additions.count(added => batch.lacks(added.ink)) <= max_inks
+}
+
 data Addition { weights: List<Weight>, dose: Dose }
 
 fn weights_of(names: [Text], dose: Dose) -> List<Weight> {
+  require names.size == dose.grams.size
+
+  claim every weight in result { weight.grams > 0 and names.has(weight.ink) }
+  claim result.sum(weight => weight.grams) <= dose.room
+  claim every batch: Batch {
+    result.count(weight => batch.lacks(weight.ink)) <= names.count(name => batch.lacks(name))
+  }
+
   weights = List.filled_by(names.size, at => Weight { ink: names[at], grams: dose.grams[at] })
   weights.filter(weight => weight.grams > 0)
 }

@@ -24,7 +24,7 @@ pub data Correction {
 }
 
 // A batch's test print in a target's booth: the colours that it has, and those that were predicted.
-pub type Drawdown<n> { booth: Booth<n>, measured: Colours, predicted: Colours }
+pub type Drawdown<n> { pub readonly booth: Booth<n>, measured: Colours, predicted: Colours }
 
 pub fn Drawdown.new<n>(
   booth: Booth<n>,
@@ -36,7 +36,7 @@ pub fn Drawdown.new<n>(
 
 // Moves the drawdown's colours by as much as the prediction has moved. The predictions are
 // subtracted first, so that a batch that's left alone has exactly the drawdown's colours.
-fn Drawdown.expected<n>(self, prediction: Spectrum<n>) -> Colours {
+pub fn Drawdown.expected<n>(self, prediction: Spectrum<n>) -> Colours {
   @measured + (@booth.colours_of(prediction) - @predicted)
 }
 
@@ -79,6 +79,11 @@ pub fn shortlist(
   count: Int,
   tolerance: F64,
 ) -> List<Correction> {
+  claim if count >= 1 { 1 <= result.size <= count }
+  claim every found in result {
+    any candidate in old candidates { identical(found, candidate) }
+  }
+
   smallest = candidates.map(found => found.error).min() else panic("adding nothing is a candidate")
   tied_up_to = max(tolerance, to_six_places(smallest + tie_margin))
   candidates.sort_by(found => rank(found, tied_up_to))

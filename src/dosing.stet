@@ -16,6 +16,8 @@ pub type Dose { pub readonly grams: List<Int>, pub readonly error: F64, pub read
 pub fn best_dose(pot: Pot, miss_of: fn([F64]) -> Offset) -> Dose {
   require pot.room >= 1, pot.held.size >= 1
 
+  claim result.room == pot.room and result.grams.size == pot.held.size
+
   nothing = List.filled(pot.held.size, 0)
   var best = Dose { grams: nothing, error: miss_of(nothing.map(F64)).difference(), room: pot.room }
   if pot.held.size == 1 {
@@ -88,6 +90,8 @@ fn Stage.descend_from(self, start: [F64], miss_of: fn([F64]) -> Offset) -> Blend
 // finer steps. So this doesn't stop at the two nearest weights, but goes on outward from them for
 // as long as the others can make up for it.
 fn round(stage: Stage, blend: Blend, miss_of: fn([F64]) -> Offset, edit best: Dose) {
+  claim best.room == old best.room and best.grams.size == old best.grams.size
+
   decreases stage.free.size
 
   unrounded = stage.grams_of(blend.amounts)
@@ -167,6 +171,8 @@ fn lightest_alike(pot: Pot, grams: [Int]) -> List<Int> {
 
 // Changes to these grams, if they can be added and are better.
 fn Dose.consider(edit self, grams: [Int], miss_of: fn([F64]) -> Offset) {
+  require grams.size == @grams.size
+
   if grams.any(each => each < 0) or grams.sum() > @room { return }
   other = Dose { grams, error: miss_of(grams.map(F64)).difference(), room: @room }
   if other.is_better_than(self) { self = other }

@@ -2,7 +2,7 @@
 
 import ./batch { Batch, Weight, parts_of }
 import ./colour { Lab }
-import ./combinations { closest_additions, closest_recipes }
+import ./combinations { closest_additions, closest_recipes, is_allowed }
 import ./correction { Correction, Drawdown, shortlist }
 import ./film { Film }
 import ./light { Illuminant, Light }
@@ -12,7 +12,7 @@ import ./measurements {
 }
 import ./recipe { Recipe }
 import ./spectrum { Spectrum }
-import ./target { Booth, Match, Target }
+import ./target { Booth, Colours, Match, Target }
 
 // A shop's ink library and its paper, at n sampled wavelengths.
 pub type Kitchen<n> {
@@ -292,6 +292,64 @@ fn rank(found: Match, tolerance: F64) -> (F64, Int, Int, F64) {
   (max(found.error, tolerance), found.price, found.recipe.portions.size, found.error)
 }
 
+// Says whether a refusal is a true one about the first of a batch's inks that can't be used.
+spec fn Kitchen.is_reason_against_batch<n>(self, refusal: Refusal, batch: Batch) -> Bool {
+  batch.weights.first_where(weight => not @can_use(weight.ink)) is some(first)
+    and @is_reason_against(refusal, first.ink)
+}
+
+// Says whether a correction's numbers are those of its own grams, and those of its recipe to file
+// are those of its own parts.
+spec fn Kitchen.is_true_correction<n>(
+  self,
+  found: Correction,
+  batch: Batch,
+  drawdown: [Reading],
+  target: Target,
+) -> Bool {
+  filed = found.to_file
+  reflectance_of(:swatch, target.swatch, @wavelengths) returns swatch
+    and reflectance_of(:drawdown, drawdown, @wavelengths) returns measured
+    and @predict_batch(batch) returns old_print
+    and @predict_batch(found.batch) returns new_print
+    and @predict(filed.recipe) returns filed_print
+    and are_true_numbers(
+      (found.colour, found.error, found.second_error, found.drift),
+      @colours_of(swatch, target),
+      @expected(measured, old_print, new_print, target),
+    )
+    and are_true_numbers(
+      (filed.colour, filed.error, filed.second_error, filed.drift),
+      @colours_of(swatch, target),
+      @expected(measured, old_print, filed_print, target),
+    )
+}
+
+spec fn Kitchen.colours_of<n>(self, print: Spectrum<n>, target: Target) -> Colours {
+  Colours { first: @colour_of(print, target.light), second: @colour_of(print, target.second_light) }
+}
+
+// The drawdown's colours, plus those that are predicted after a change, minus those before it.
+spec fn Kitchen.expected<n>(
+  self,
+  drawdown: Spectrum<n>,
+  before: Spectrum<n>,
+  after: Spectrum<n>,
+  target: Target,
+) -> Colours {
+  @colours_of(drawdown, target) + (@colours_of(after, target) - @colours_of(before, target))
+}
+
+// The numbers are a colour, an error, a second error and a drift.
+spec fn are_true_numbers(numbers: (Lab, F64, F64, F64), wanted: Colours, got: Colours) -> Bool {
+  opaque
+
+  identical(numbers.0, got.first)
+    and identical(numbers.1, wanted.first.difference(got.first))
+    and identical(numbers.2, wanted.second.difference(got.second))
+    and identical(numbers.3, wanted.second.difference(got.second - (got.first - wanted.first)))
+}
+
 // Says what to add to a batch whose test print, on the kitchen's paper, gave the `drawdown`'s
 // readings. `room` is the most grams that may be added. Only the options' inks are added, but every
 // ink in the batch counts towards `max_inks`.
@@ -307,6 +365,38 @@ pub fn Kitchen.correct<n>(
   max_inks: Int,
   options: SearchOptions = SearchOptions {},
 ) -> List<Correction> fails Refusal {
+  claim if succeeds { 1 <= result.size <= options.count }
+  claim if succeeds {
+    every found in result {
+      is_allowed(found.additions, batch, @choices(options), room, max_inks)
+    }
+  }
+
+  claim if succeeds {
+    every found in result { found.batch.is_sum_of(batch, found.additions) }
+  }
+
+  claim if succeeds {
+    every found in result { found.batch.weights.size <= max_inks }
+  }
+
+  claim if succeeds {
+    every found in result { @is_true_correction(found, batch, drawdown, target) }
+  }
+
+  claim succeeds
+    == (@is_searchable(target, max_inks, options)
+      and batch.weights.size <= max_inks
+      and 0 <= room <= 10_000_000 - batch.weights.sum(weight => weight.grams)
+      and batch.weights.all(weight => @can_use(weight.ink))
+      and is_well_measured(drawdown, @wavelengths))
+  claim if fails Refusal(refusal) {
+    @is_reason_against_search(refusal, target, max_inks, options)
+      or batch.breaks_limit(refusal, room, max_inks)
+      or @is_reason_against_batch(refusal, batch)
+      or refusal.is_true_of(:drawdown, drawdown, @wavelengths)
+  }
+
   names = options.inks else @ink_names()
   check_search(max_inks, options, names)
   films = @films_of(names)
@@ -315,7 +405,13 @@ pub fn Kitchen.correct<n>(
   batch.check_limits(room, max_inks)
   film = @film_of_batch(batch)
   measured = reflectance_of(:drawdown, drawdown, @wavelengths)
-  test_print = Drawdown(booth, measured, film.reflectance_on(@paper))
+  predicted = @predict_batch(batch)
+  test_print = Drawdown(booth, measured, predicted)
+  prove reflectance_of(:swatch, target.swatch, @wavelengths) returns swatch
+    and identical(test_print.booth.wanted_colours(), @colours_of(swatch, target))
+  prove every print: Spectrum<n> {
+    identical(test_print.expected(print), @expected(measured, predicted, print, target))
+  }
 
   batch_grams = F64(batch.total_grams())
   candidates = closest_additions(batch, names, room, max_inks, (inks, grams) => {
@@ -327,8 +423,32 @@ pub fn Kitchen.correct<n>(
   })
 
   // Each is judged afresh from its whole grams, so no number from the search is reported.
-  corrections = candidates.map(additions => @correction_of(batch, additions, test_print))
+  var corrections = List<Correction>()
+  for additions in candidates {
+    invariant every found in corrections { @is_true_correction(found, batch, drawdown, target) }
+
+    corrected = @correction_of(batch, additions, test_print)
+    prove @is_true_correction(corrected, batch, drawdown, target)
+    corrections.push(corrected)
+  }
+
   shortlist(corrections, options.count, options.tolerance)
+}
+
+spec fn Kitchen.is_judged_by<n>(self, test_print: Drawdown<n>, found: Correction) -> Bool {
+  filed = found.to_file
+  @predict_batch(found.batch) returns new_print
+    and @predict(filed.recipe) returns filed_print
+    and are_true_numbers(
+      (found.colour, found.error, found.second_error, found.drift),
+      test_print.booth.wanted_colours(),
+      test_print.expected(new_print),
+    )
+    and are_true_numbers(
+      (filed.colour, filed.error, filed.second_error, filed.drift),
+      test_print.booth.wanted_colours(),
+      test_print.expected(filed_print),
+    )
 }
 
 fn Kitchen.correction_of<n>(
@@ -337,14 +457,37 @@ fn Kitchen.correction_of<n>(
   additions: [Weight],
   test_print: Drawdown<n>,
 ) -> Correction fails Refusal {
+  claim if batch.weights.all(weight => @can_use(weight.ink))
+      and additions.all(added => @can_use(added.ink)) {
+    succeeds
+  }
+
+  claim if succeeds {
+    result.additions == additions
+      and result.batch.is_sum_of(batch, additions)
+      and result.batch.weights.size
+        <= batch.weights.size + additions.count(added => batch.lacks(added.ink))
+  }
+
+  claim if succeeds { @is_judged_by(test_print, result) }
+
   corrected = batch.with_added(additions)
   recipe = corrected.to_recipe(@ink_names())
   to_file = test_print.judge_recipe(recipe, @predict(recipe))
-  test_print.judge(additions, corrected, @film_of_batch(corrected).reflectance_on(@paper), to_file)
+  test_print.judge(additions, corrected, @predict_batch(corrected), to_file)
+}
+
+fn Kitchen.predict_batch<n>(self, batch: Batch) -> Spectrum<n> fails Refusal {
+  claim succeeds == batch.weights.all(weight => @can_use(weight.ink))
+
+  @film_of_batch(batch).reflectance_on(@paper)
 }
 
 // Mixes a batch's inks in their weights' exact proportions.
 fn Kitchen.film_of_batch<n>(self, batch: Batch) -> Film<n> fails Refusal {
+  claim succeeds == batch.weights.all(weight => @can_use(weight.ink))
+  claim if fails Refusal(refusal) { @is_reason_against_batch(refusal, batch) }
+
   total = F64(batch.total_grams())
   var mixture = Film<n>.clear()
   for weight in batch.weights {

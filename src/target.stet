@@ -55,6 +55,10 @@ pub fn Booth.new<n>(target: Target, wavelengths: [Int; n]) -> Booth<n> fails Ref
   }
 }
 
+pub spec fn Booth.wanted_colours<n>(self) -> Colours {
+  Colours { first: @wanted, second: @second_wanted }
+}
+
 pub fn Booth.miss<n>(self, reflectance: Spectrum<n>) -> Offset {
   @wanted.offset_to(@light.colour_of(reflectance))
 }
