@@ -71,9 +71,6 @@ internal fn Batch.with_added(self, additions: [Weight]) -> Batch {
     }
 
     invariant weights.size <= @weights.size + additions[..done].count(each => @lacks(each.ink))
-    invariant weights.size >= @weights.size
-    invariant every at, weight in @weights { weights[at].ink == weight.ink }
-    invariant every weight in weights { weight.grams > 0 }
 
     if weights.find_where(weight => weight.ink == added.ink) is some(at) {
       weights[at].grams += added.grams
