@@ -2,6 +2,7 @@
 
 ## Open questions
 - **Does a line of 0 g count as repeating an ink?** Here it's dropped before the batch is checked, so 10 g clear + 0 g clear is accepted. `Recipe(…)` refuses the same thing in parts, as it always has.
+- **Is a correction's tolerance measured from 0, or from the smallest error?** The ticket's "within the tolerance or within 0.1 of the smallest" can be read either way, and its cases fit both. Here it's from 0, as a search's is.
 
 ## Rules that must always hold
 1. A recipe's parts are never negative, and add up to exactly 1000.
@@ -31,3 +32,5 @@
 - A recipe to file has each ink's share rounded down, and a spare part for each of the largest remainders. A tie goes to the ink that's earlier in the library.
 - An ink of 0 grams is dropped from a batch. A batch is refused if it's then empty, has a negative weight, repeats an ink or has more inks than allowed. So are negative room, a batch and room of over 10,000,000 g, and whatever a search would refuse.
 - A batch's inks are checked as a recipe's are, even those that may not be added, and the drawdown is checked as a swatch is.
+- If both the inks to choose from and the batch have a bad ink, the refusal names the first of those to choose from.
+- A resulting batch keeps the old one's order, and its new inks go last. Additions are in the order of the inks to choose from, and a recipe to file is in the library's.
