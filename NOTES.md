@@ -1,8 +1,8 @@
 # Notes
 
 ## Open questions
-- **Does a line of 0 g count as repeating an ink?** Here it's dropped before the batch is checked, so 10 g clear + 0 g clear is accepted. `Recipe(…)` refuses the same thing in parts, as it always has.
-- **Is a correction's tolerance measured from 0, or from the smallest error?** The ticket's "within the tolerance or within 0.1 of the smallest" can be read either way, and its cases fit both. Here it's from 0, as a search's is.
+- **What's filed when the minimum can't be met as the ticket prefers?** At a minimum of 400, three equal inks are each nearer to 400 than to 0, but only two fit. Here the lightest are left out. And if every ink falls short, those that stay have to make up 1000 between them, so they can get more than the minimum.
+- **Is a set of inks listed if the minimum makes it no closer than some of its inks alone?** Here it isn't, as at a minimum of 1. So in a search for 997 clear + 3 cyan with a minimum of 10, 990 clear + 10 cyan isn't offered after 1000 clear.
 
 ## Rules that must always hold
 1. A recipe's parts are never negative, and add up to exactly 1000.
@@ -10,10 +10,12 @@
 3. The error that I'm told is the error of the parts that I'll weigh out.
 4. A recipe with an ink that lacks a measurement is refused, and I'm told which ink and which wavelength. Good input is never refused.
 5. A predicted colour is the one that Kubelka-Munk theory and the CIE's tables give.
-6. I'm not given a visibly worse match than my inks can make, apart from a search's rare misses with strong inks or with a colour that's out of reach. README.md has their measured limits. A correction is sought as carefully.
+6. I'm not given a visibly worse match than my inks can make within my minimum, apart from a search's rare misses with strong inks or with a colour that's out of reach. README.md has their measured limits. A correction is sought as carefully.
 7. A correction only adds. The resulting batch is exactly the old one plus the additions, which never exceed the room.
 8. A correction never has more inks than I allowed, or adds one that I didn't offer.
 9. Each error that I'm told of a correction belongs to the very grams, or filed parts, beside it.
+10. No recipe that a search or a correction gives me has an ink with fewer parts than my minimum.
+11. The minimum never changes what I'm told to add to a pot.
 
 ## Other rules
 - A reading at a wavelength that isn't sampled is ignored, whatever its value. A gap is never filled in from its neighbours.
@@ -24,13 +26,16 @@
 - Ink names are compared exactly, and no two inks may share one.
 - Inks mix in proportion to their parts, with no correction for density or for the film's surface gloss.
 - To find a colour, reflectance is taken to be linear between samples and level beyond them, and is summed every 5 nm from 380 to 780 nm. At least one sampled wavelength has to be in that range.
-- A search returns the closest recipes however far off they are. It may return fewer than were asked for, since a set of inks that does best without one of them isn't listed.
+- A search returns the closest recipes however far off they are. It may return fewer than were asked for, since a set of inks that does best without one of them isn't listed. Nor is a set with too many inks for each to have the minimum.
+- The minimum is from 1 to 1000 parts, and is 1 unless given. Any other refuses a search or a correction. It doesn't apply to grams, or to a recipe that's assessed or predicted.
 - The cost rule only orders the results. It's called once for each set of inks, on that set's closest recipe, and the parts aren't adjusted to lower the price.
 - A correction's expected Lab colour under each light is the drawdown's, plus the prediction for the new weights' exact proportions, minus that for the old. It isn't limited to colours that can exist.
 - Each set of added inks gives its closest correction, and the lighter of two with equal errors. It's left out unless it's closer than each that adds only some of its inks, or none. Adding nothing is always a candidate.
-- Corrections come in order of error. Equal errors tie, and so do all that are no larger than the tolerance, or at most 0.1 above the smallest. A tie goes to fewer added inks, then fewer added grams, then the smaller error.
+- Corrections come in order of error. Equal errors tie, and so do all that are no larger than the tolerance, which is measured from 0, or at most 0.1 above the smallest. A tie goes to fewer added inks, then fewer added grams, then the smaller error.
 - A recipe to file has each ink's share rounded down, and a spare part for each of the largest remainders. A tie goes to the ink that's earlier in the library.
-- An ink of 0 grams is dropped from a batch. A batch is refused if it's then empty, has a negative weight, repeats an ink or has more inks than allowed. So are negative room, a batch and room of over 10,000,000 g, and whatever a search would refuse.
+- If that gives an ink some parts but fewer than the minimum, it's raised to the minimum when its exact share is at least half of that, and is otherwise left out. The inks that weren't short share the rest by their weights, rounded in the same way, and any that this takes below the minimum is held at it.
+- If there are too many inks for each to be filed with the minimum, the lightest are left out, and of equal ones the later in the library. The heaviest always stays. If all that stay were short, they share the 1000 parts by their weights, with none below the minimum.
+- An ink of 0 grams is dropped from a batch, and doesn't count as repeating an ink. A batch is refused if it's then empty, has a negative weight, repeats an ink or has more inks than allowed. So are negative room, a batch and room of over 10,000,000 g, and whatever a search would refuse.
 - A batch's inks are checked as a recipe's are, even those that may not be added, and the drawdown is checked as a swatch is.
 - If both the inks to choose from and the batch have a bad ink, the refusal names the first of those to choose from.
 - A resulting batch keeps the old one's order, and its new inks go last. Additions are in the order of the inks to choose from, and a recipe to file is in the library's.
