@@ -29,7 +29,7 @@ pub fn closest_recipes(
 
     combinations = with_one_more(combinations, names.size)
     fits =
-      parallel.map(combinations, inks => best_fit(inks.size, amounts => miss_of(inks, amounts)))
+      parallel.map(combinations, inks => best_fit(inks.size, 0, amounts => miss_of(inks, amounts)))
     for at, inks in combinations {
       recipe = recipe_of(inks.map(ink => names[ink]), fits[at])
       used = recipe.portions.map(portion => portion.ink)

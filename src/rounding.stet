@@ -8,39 +8,53 @@ import ./recipe { total_parts }
 pub type Fit { pub readonly parts: List<Int>, pub readonly error: F64 }
   claim @parts.all(part => part >= 0) and @parts.sum() == 1000
 
-// `miss_of` takes an amount for each ink, in parts per thousand.
-pub fn best_fit(ink_count: Int, miss_of: fn([F64]) -> Offset) -> Fit {
-  require ink_count >= 1
+// Each ink gets at least `floor` parts. `miss_of` takes an amount for each, in parts per thousand.
+pub fn best_fit(ink_count: Int, floor: Int, miss_of: fn([F64]) -> Offset) -> Fit {
+  require ink_count >= 1, floor >= 0, ink_count * floor <= total_parts
 
   claim result.parts.size == ink_count
 
-  no_parts = List.filled(ink_count, 0)
-  var best = topped_up(no_parts, 0, miss_of)
+  least = List.filled(ink_count, floor)
+  spare = total_parts - least.sum()
+  var best = topped_up(least, 0, miss_of)
   if ink_count == 2 {
     // Pairs are few, and a descent along a line can't go around a hill, so every split is tried.
-    for first in 0..total_parts { best.keep_better(topped_up([first, 0], 1, miss_of)) }
+    for extra in 0..spare {
+      best.keep_better(topped_up([floor + extra, floor], 1, miss_of))
+    }
   } else if ink_count > 2 {
     inks = List.filled_by(ink_count, ink => ink)
-    for start in starts(ink_count, miss_of) {
-      round(descend(start, inks, miss_of), inks, no_parts, miss_of, edit best)
+    for start in starts(ink_count, extras => miss_above(floor, extras, miss_of), F64(spare)) {
+      blend = descend(start, inks, extras => miss_above(floor, extras, miss_of))
+      round(blend, inks, least, floor, miss_of, edit best)
     }
   }
 
   best
 }
 
+// The descent keeps its amounts at 0 or more, so it's given what each ink has above the floor.
+fn miss_above(floor: Int, extras: [F64], miss_of: fn([F64]) -> Offset) -> Offset {
+  if floor == 0 { miss_of(extras) } else { miss_of(extras.map(extra => F64(floor) + extra)) }
+}
+
 // The error can have several minima, and a blend of strong inks can be so dark that no change to it
 // shows. So the descent starts from an even blend, and from a light tint of each ink with the rest.
-pub fn starts(ink_count: Int, miss_of: fn([F64]) -> Offset) -> List<List<F64>> {
-  var blends: List<List<F64>> = [List.filled(ink_count, F64(total_parts) / F64(ink_count))]
+// Each start shares out the `total`.
+pub fn starts(
+  ink_count: Int,
+  miss_of: fn([F64]) -> Offset,
+  total: F64 = F64(total_parts),
+) -> List<List<F64>> {
+  var blends: List<List<F64>> = [List.filled(ink_count, total / F64(ink_count))]
   for base in 0..ink_count {
-    tint = tinted(base, ink_count, tint_parts / F64(ink_count - 1))
+    tint = tinted(base, ink_count, tint_parts / F64(ink_count - 1), total)
     blends.push(tint)
 
     // With very strong inks, even that tint may be too dark. No recipe that has all of these inks
     // is a lighter tint than one part of each, however strong they are.
-    shift = miss_of(tint) - miss_of(tinted(base, ink_count, 0.0))
-    if shift.length() > max_light_shift { blends.push(tinted(base, ink_count, 1.0)) }
+    shift = miss_of(tint) - miss_of(tinted(base, ink_count, 0.0, total))
+    if shift.length() > max_light_shift { blends.push(tinted(base, ink_count, 1.0, total)) }
   }
 
   blends
@@ -52,17 +66,26 @@ const tint_parts = 30.0
 // A tint counts as light while it's within this colour difference of its base.
 const max_light_shift = 5.0
 
-// Gives each of the other inks the same amount, and the base what's left.
-fn tinted(base: Int, ink_count: Int, amount: F64) -> List<F64> {
+// Gives each of the other inks the same parts per thousand of the total, and the base what's left.
+fn tinted(base: Int, ink_count: Int, parts: F64, total: F64) -> List<F64> {
+  amount = parts * (total / F64(total_parts))
   var amounts = List.filled(ink_count, amount)
-  amounts[base] = F64(total_parts) - amount * F64(ink_count - 1)
+  amounts[base] = total - amount * F64(ink_count - 1)
   amounts
 }
 
 // Rounds one free ink down and up, lets the others make up for it, and goes on to the next. It
 // takes the smallest amount first, since one part more or less of that tends to show most.
-// `settled` has the parts of the inks that are no longer free.
-fn round(blend: Blend, free: [Int], settled: [Int], miss_of: fn([F64]) -> Offset, edit best: Fit) {
+// `settled` has the parts of the inks that are no longer free, and the floor for those that are.
+// The blend's amounts are on top of the floor.
+fn round(
+  blend: Blend,
+  free: [Int],
+  settled: [Int],
+  floor: Int,
+  miss_of: fn([F64]) -> Offset,
+  edit best: Fit,
+) {
   proved require settled.all(part => part >= 0), settled.sum() <= 1000
   proved require best.parts.size == settled.size
 
@@ -90,9 +113,11 @@ fn round(blend: Blend, free: [Int], settled: [Int], miss_of: fn([F64]) -> Offset
     // Rounding up can take more than the filler has, when the free inks are down to traces.
     if amounts[filler] < 0.0 { continue }
 
+    made_up = descend(amounts, others, extras => miss_above(floor, extras, miss_of))
+
     // allow(deep-input): there's one level for each ink, and a search that gets to k inks has already
     // tried 2^k combinations.
-    round(descend(amounts, others, miss_of), others, parts, miss_of, edit best)
+    round(made_up, others, parts, floor, miss_of, edit best)
   }
 }
 
