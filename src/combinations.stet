@@ -2,35 +2,45 @@
 
 import parallel
 import ./batch { Batch, Weight }
-import ./colour { Offset }
+import ./colour { Offset, to_six_places }
 import ./dosing { Dose, Pot, best_dose }
-import ./recipe { Portion, Recipe }
+import ./recipe { Portion, Recipe, total_parts }
 import ./rounding { Fit, best_fit }
 
-// Returns the closest recipe that was found for each set of inks. A set has none if it did best
-// without one of its inks. `miss_of` takes places in `names`, and an amount for each.
+// Returns the closest recipe that was found for each set of inks, with at least `minimum` parts of
+// each. A set has none if it did best without one of its inks. `miss_of` takes places in `names`,
+// and an amount for each.
 pub fn closest_recipes(
   names: [Text],
   max_inks: Int,
+  minimum: Int,
   miss_of: pure fn([Int], [F64]) -> Offset,
 ) -> List<Recipe> {
+  require 1 <= minimum <= total_parts
+
   claim every recipe in result { recipe.portions.size <= max_inks }
   claim every recipe in result { is_made_from(recipe, names) }
   claim if max_inks >= 1 and names.size >= 1 { result.size >= 1 }
 
-  // A combination's fit may leave inks out, and so compete with a smaller combination's.
-  var closest = Map<List<Text>, Candidate>()
+  // At a minimum of 1, a combination's fit may leave inks out, and so compete with a smaller
+  // combination's. Above that, there's a gap between 0 and the minimum that a descent can't cross.
+  // So a fit keeps all of its inks, and is compared with the smaller combinations' afterward.
+  floor = if minimum == 1 { 0 } else { minimum }
+  var closest = Map<List<Text>, Candidate>(), smallest_errors = Map<List<Int>, F64>()
   var combinations: List<List<Int>> = [[]]
-  for size in 0..min(max_inks, names.size) {
+  for size in 0..min(min(max_inks, names.size), total_parts / minimum) {
     invariant if size == 0 { combinations == [[]] } else { closest.size >= 1 }
     invariant every inks in combinations { inks.size == size }
     invariant every _, kept in closest { kept.recipe.portions.size <= max_inks }
     invariant every _, kept in closest { is_made_from(kept.recipe, names) }
 
     combinations = with_one_more(combinations, names.size)
-    fits =
-      parallel.map(combinations, inks => best_fit(inks.size, 0, amounts => miss_of(inks, amounts)))
+    fits = parallel.map(
+      combinations,
+      inks => best_fit(inks.size, floor, amounts => miss_of(inks, amounts)),
+    )
     for at, inks in combinations {
+      if floor > 0 and not needs_every_ink(inks, fits[at], edit smallest_errors) { continue }
       recipe = recipe_of(inks.map(ink => names[ink]), fits[at])
       used = recipe.portions.map(portion => portion.ink)
       if closest.get(used) is some(kept) and kept.error <= fits[at].error { continue }
@@ -39,6 +49,17 @@ pub fn closest_recipes(
   }
 
   closest.map((_, kept) => kept.recipe)
+}
+
+// Says whether a combination's fit is closer than each that has only some of its inks. For each
+// combination so far, `smallest_errors` has the smallest error with all or some of its inks, and
+// this one is added to it.
+fn needs_every_ink(inks: [Int], fit: Fit, edit smallest_errors: Map<List<Int>, F64>) -> Bool {
+  error = to_six_places(fit.error)
+  without_one = List.filled_by(inks.size, at => inks[..at] + inks[at + 1..])
+  rivals = without_one.filter_map(fewer => smallest_errors.get(fewer))
+  smallest_errors[inks] = (rivals + [error]).min() else panic("there's an error")
+  inks.size == 1 or rivals.all(rival => error < rival)
 }
 
 pub spec fn is_made_from(recipe: Recipe, names: [Text]) -> Bool {

@@ -14,7 +14,7 @@ fn miss_of_greys(inks: [Int], amounts: [F64]) -> Offset {
 }
 
 test "a set of inks that does best without one of them isn't listed" {
-  found = closest_recipes(["a", "b", "c"], 2, miss_of_greys)
+  found = closest_recipes(["a", "b", "c"], 2, each(1, 2, 250), miss_of_greys)
   expect found.map(recipe => "{recipe}")
     == ["1000 a", "1000 b", "1000 c", "500 a + 500 b", "750 a + 250 c"]
 }
@@ -28,7 +28,7 @@ fn miss_of_uneven(_inks: [Int], amounts: [F64]) -> Offset {
 test "every set of inks up to the limit is tried" {
   names = List.filled_by(8, ink => "{ink}")
   max_inks = each(1..=9)
-  found = closest_recipes(names, max_inks, miss_of_uneven)
+  found = closest_recipes(names, max_inks, 1, miss_of_uneven)
   for size, sets in [0, 8, 28, 56, 70, 56, 28, 8, 1] {
     expect found.count(recipe => recipe.portions.size == size)
       == if size <= max_inks { sets } else { 0 }
@@ -51,7 +51,33 @@ test "when two fits use the same inks, the closer is kept" {
   found = closest_recipes(
     ["a", "b", "c"],
     3,
+    1,
     (inks, amounts) => miss_of_rivals(inks, amounts, pair_error),
   )
   expect found.filter(recipe => recipe.portions.size > 1).map(recipe => "{recipe}") == [expected]
+}
+
+test "a set of inks is listed at the minimum, unless that's no closer than fewer inks" {
+  (minimum, expected) = each<(Int, List<Text>)>((499, ["501 a + 499 c"]), (500, []), (501, []))
+
+  found = closest_recipes(["a", "b", "c"], 3, minimum, miss_of_greys)
+  expect found.map(recipe => "{recipe}").filter(text => text.contains("+") and text.contains("c"))
+    == expected
+}
+
+test "a set of inks is left out for one that's two inks smaller" {
+  found = closest_recipes(["a", "b", "c"], 3, 2, (inks, _) => {
+    Offset { lightness: [1.0, 3.0, 2.0][inks.size - 1], chroma: 0, hue: 0 }
+  })
+
+  expect found.map(recipe => "{recipe}") == ["1000 a", "1000 b", "1000 c"]
+}
+
+test "every set of inks that has room for the minimum is tried" {
+  (minimum, most_inks) = each((125, 8), (126, 7), (333, 3), (334, 2), (501, 1), (1000, 1))
+  found = closest_recipes(List.filled_by(8, ink => "{ink}"), 9, minimum, (inks, _) => {
+    Offset { lightness: F64(9 - inks.size), chroma: 0, hue: 0 }
+  })
+
+  expect found.size == [8, 28, 56, 70, 56, 28, 8, 1][..most_inks].sum()
 }

@@ -265,7 +265,7 @@ pub fn Kitchen.search<n, E>(
   films = @films_of(names)
   booth = Booth(target, @wavelengths)
 
-  recipes = closest_recipes(names, max_inks, (inks, amounts) => {
+  recipes = closest_recipes(names, max_inks, 1, (inks, amounts) => {
     var mixture = Film<n>.clear()
     for at, ink in inks { mixture.mix_in(films[ink], amounts[at]) }
     booth.miss(mixture.reflectance_on(@paper))
