@@ -19,7 +19,8 @@ pub data Correction {
   second_error: F64,
   drift: F64,
 
-  // The batch rounded to a recipe for repeat orders, and what's expected of those rounded parts.
+  // The batch rounded to a recipe for repeat orders, which meets the minimum, and what's expected
+  // of those rounded parts.
   to_file: Match,
 }
 

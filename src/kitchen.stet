@@ -10,7 +10,7 @@ import ./measurements {
   Ink, Reading, Refusal, are_distinct, check_no_repeats, check_wavelengths, is_sampling,
   is_well_measured, reflectance_of,
 }
-import ./recipe { Recipe }
+import ./recipe { Recipe, total_parts }
 import ./spectrum { Spectrum }
 import ./target { Booth, Colours, Match, Target }
 
@@ -169,6 +169,10 @@ pub data SearchOptions {
   // Errors up to this one count as a tie, so the cheapest of those recipes comes first, or the
   // simplest of those corrections.
   tolerance: F64 = 0.0,
+
+  // The fewest parts that an ink may have, if it's in a recipe at all. It's from 1 to 1000, and
+  // doesn't apply to a correction's grams.
+  minimum: Int = 1,
 }
 
 // The inks that a search is told to choose from.
@@ -187,6 +191,7 @@ spec fn Kitchen.is_searchable<n>(
   max_inks >= 1
     and options.count >= 1
     and options.tolerance >= 0.0
+    and 1 <= options.minimum <= 1000
     and names.size >= 1
     and are_distinct(names)
     and names.all(name => @can_use(name))
@@ -207,6 +212,7 @@ spec fn Kitchen.is_reason_against_search<n>(
     :bad_max_inks => max_inks < 1
     :bad_count => options.count < 1
     :bad_tolerance => not (options.tolerance >= 0.0)
+    :bad_minimum => options.minimum < 1 or options.minimum > 1000
     :no_inks => names.size == 0
     :repeated_ink(name) => names.count_of(name) >= 2
     :unknown_ink(_) | :unmeasured(:ink(_), _) => names.first_where(name => not @can_use(name))
@@ -265,7 +271,7 @@ pub fn Kitchen.search<n, E>(
   films = @films_of(names)
   booth = Booth(target, @wavelengths)
 
-  recipes = closest_recipes(names, max_inks, 1, (inks, amounts) => {
+  recipes = closest_recipes(names, max_inks, options.minimum, (inks, amounts) => {
     var mixture = Film<n>.clear()
     for at, ink in inks { mixture.mix_in(films[ink], amounts[at]) }
     booth.miss(mixture.reflectance_on(@paper))
@@ -284,6 +290,7 @@ fn check_search(max_inks: Int, options: SearchOptions, names: [Text]) fails Refu
   if max_inks < 1 { fail Refusal.bad_max_inks }
   if options.count < 1 { fail Refusal.bad_count }
   if not (options.tolerance >= 0.0) { fail Refusal.bad_tolerance }
+  if not (1 <= options.minimum <= total_parts) { fail Refusal.bad_minimum }
   if names.is_empty() { fail Refusal.no_inks }
   check_no_repeats(names)
 }
@@ -427,7 +434,7 @@ pub fn Kitchen.correct<n>(
   for additions in candidates {
     invariant every found in corrections { @is_true_correction(found, batch, drawdown, target) }
 
-    corrected = @correction_of(batch, additions, test_print)
+    corrected = @correction_of(batch, additions, test_print, options.minimum)
     prove @is_true_correction(corrected, batch, drawdown, target)
     corrections.push(corrected)
   }
@@ -456,6 +463,7 @@ fn Kitchen.correction_of<n>(
   batch: Batch,
   additions: [Weight],
   test_print: Drawdown<n>,
+  minimum: Int,
 ) -> Correction fails Refusal {
   claim if batch.weights.all(weight => @can_use(weight.ink))
       and additions.all(added => @can_use(added.ink)) {
@@ -472,7 +480,7 @@ fn Kitchen.correction_of<n>(
   claim if succeeds { @is_judged_by(test_print, result) }
 
   corrected = batch.with_added(additions)
-  recipe = corrected.to_recipe(@ink_names())
+  recipe = corrected.to_recipe(@ink_names(), minimum)
   to_file = test_print.judge_recipe(recipe, @predict(recipe))
   test_print.judge(additions, corrected, @predict_batch(corrected), to_file)
 }

@@ -29,6 +29,7 @@ pub type Refusal =
   | bad_max_inks
   | bad_count
   | bad_tolerance
+  | bad_minimum
   | empty_batch
   | negative_weight(Text)
   | too_many_inks
@@ -62,6 +63,7 @@ Refusal is Shown {
       :bad_max_inks => "a recipe has to be allowed at least one ink"
       :bad_count => "a search has to ask for at least one recipe"
       :bad_tolerance => "the tolerance has to be 0 or more"
+      :bad_minimum => "the minimum has to be a whole number of parts from 1 to 1000"
       :empty_batch => "the batch has no ink in it"
       :negative_weight(name) => "the ink {name} has a negative weight"
       :too_many_inks => "the batch already has more inks than are allowed"

@@ -65,6 +65,7 @@ test "a refusal's message says what to measure again, and where" {
     (:out_of_range(:ink("red"), 430), "the ink red needs a K and S from 0 to 1e150 at 430 nm"),
     (:unknown_ink("gold"), "the ink gold isn't in the library"),
     (:repeated_ink("red"), "the ink red is listed twice"),
+    (:bad_minimum, "the minimum has to be a whole number of parts from 1 to 1000"),
     (:empty_batch, "the batch has no ink in it"),
     (:negative_weight("red"), "the ink red has a negative weight"),
     (:unmeasured(:drawdown, 650), "the drawdown has no measurement at 650 nm"),
