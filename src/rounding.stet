@@ -15,16 +15,15 @@ pub fn best_fit(ink_count: Int, floor: Int, miss_of: fn([F64]) -> Offset) -> Fit
   claim result.parts.size == ink_count
 
   least = List.filled(ink_count, floor)
-  spare = total_parts - least.sum()
   var best = topped_up(least, 0, miss_of)
   if ink_count == 2 {
     // Pairs are few, and a descent along a line can't go around a hill, so every split is tried.
-    for extra in 0..spare {
+    for extra in 0..total_parts - 2 * floor {
       best.keep_better(topped_up([floor + extra, floor], 1, miss_of))
     }
   } else if ink_count > 2 {
     inks = List.filled_by(ink_count, ink => ink)
-    for start in starts(ink_count, extras => miss_above(floor, extras, miss_of), F64(spare)) {
+    for start in starts(ink_count, miss_of, floor) {
       blend = descend(start, inks, extras => miss_above(floor, extras, miss_of))
       round(blend, inks, least, floor, miss_of, edit best)
     }
@@ -40,21 +39,21 @@ fn miss_above(floor: Int, extras: [F64], miss_of: fn([F64]) -> Offset) -> Offset
 
 // The error can have several minima, and a blend of strong inks can be so dark that no change to it
 // shows. So the descent starts from an even blend, and from a light tint of each ink with the rest.
-// Each start shares out the `total`.
-pub fn starts(
-  ink_count: Int,
-  miss_of: fn([F64]) -> Offset,
-  total: F64 = F64(total_parts),
-) -> List<List<F64>> {
-  var blends: List<List<F64>> = [List.filled(ink_count, total / F64(ink_count))]
+// A start has what each ink gets above the floor.
+pub fn starts(ink_count: Int, miss_of: fn([F64]) -> Offset, floor: Int = 0) -> List<List<F64>> {
+  spare = F64(total_parts - floor * ink_count)
+  var blends: List<List<F64>> = [List.filled(ink_count, spare / F64(ink_count))]
   for base in 0..ink_count {
-    tint = tinted(base, ink_count, tint_parts / F64(ink_count - 1), total)
+    tint = tinted(base, ink_count, tint_parts / F64(ink_count - 1), spare)
     blends.push(tint)
 
     // With very strong inks, even that tint may be too dark. No recipe that has all of these inks
-    // is a lighter tint than one part of each, however strong they are.
-    shift = miss_of(tint) - miss_of(tinted(base, ink_count, 0.0, total))
-    if shift.length() > max_light_shift { blends.push(tinted(base, ink_count, 1.0, total)) }
+    // is a lighter tint than the floor or one part of each, however strong they are.
+    alone = tinted(base, ink_count, 0.0, F64(total_parts))
+    shift = miss_above(floor, tint, miss_of) - miss_of(alone)
+    if shift.length() > max_light_shift {
+      blends.push(tinted(base, ink_count, if floor == 0 { 1.0 } else { 0.0 }, spare))
+    }
   }
 
   blends

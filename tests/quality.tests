@@ -1,6 +1,6 @@
 // Compares the search with trying recipes one by one. Nothing here knows how the search works.
 import random
-import spotink { Ink, Kitchen, Portion, Recipe, Target }
+import spotink { Ink, Kitchen, Portion, Recipe, SearchOptions, Target }
 import ./shop { base_inks, flat, kitchen_of, pigment, print_of, recipe_of }
 
 // Swatches that the shop's inks didn't print, some of them beyond what those can reach.
@@ -89,5 +89,21 @@ test "a print is matched too closely to see, whatever the strength of its inks" 
     rng.shuffle(edit inks)
     kitchen = kitchen_of(inks)
     expect kitchen.search(print_of(kitchen, Recipe(portions)), inks.size)[0].error < 1.0
+  }
+}
+
+test "a tint of very strong inks is found again, though it's dark at the minimum" {
+  var rng = random.new(1)
+  minimum = each(2, 4, 8)
+  for _ in 0..150 {
+    inks = [
+      pigment("clear", 550, 50, 0, 0),
+      ink_of_strength(edit rng, "first", 3000.0 / F64(minimum)),
+      ink_of_strength(edit rng, "second", 3000.0 / F64(minimum)),
+    ]
+
+    kitchen = kitchen_of(inks)
+    tint = recipe_of([(999 - 2 * minimum, "clear"), (minimum + 1, "first"), (minimum, "second")])
+    expect kitchen.search(print_of(kitchen, tint), 3, SearchOptions { minimum })[0].error == 0.0
   }
 }
