@@ -102,7 +102,16 @@ fn round(
     return
   }
 
-  for rounded in neighbours(blend.amounts[ink]) {
+  // An ink that's held at the floor is often strong, and a few parts more of it may let the others
+  // come nearer to whole parts. So it's raised for as long as they can make up for that.
+  is_held = floor > 0 and blend.amounts[ink] == 0.0
+  tries = if is_held {
+    List.filled_by(held_reach, extra => extra)
+  } else {
+    neighbours(blend.amounts[ink])
+  }
+
+  for rounded in tries {
     if rounded > total_parts - settled.sum() { continue }
     var amounts = copy blend.amounts, parts = copy settled
     parts[ink] += rounded
@@ -113,12 +122,16 @@ fn round(
     if amounts[filler] < 0.0 { continue }
 
     made_up = descend(amounts, others, extras => miss_above(floor, extras, miss_of))
+    if is_held and made_up.error() >= best.error { break }
 
     // allow(deep-input): there's one level for each ink, and a search that gets to k inks has already
     // tried 2^k combinations.
     round(made_up, others, parts, floor, miss_of, edit best)
   }
 }
+
+// The most whole amounts that are tried of an ink that's held at the floor.
+const held_reach = 5
 
 // Returns the whole numbers on either side, the nearer first.
 fn neighbours(amount: F64) -> List<Int> {

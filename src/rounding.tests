@@ -105,3 +105,16 @@ test "a weak ink makes up for a strong one that's held at the floor" {
   // With no floor, the best has 3 and 300.
   expect fit.parts == [895, 5, 100]
 }
+
+test "an ink is raised off the floor, if the others then come nearer to whole parts" {
+  // The unrounded best has 5 parts of the first strong ink, and 20.6 of the second.
+  fit = best_fit(3, 5, amounts => {
+    Offset {
+      lightness: amounts[2] + amounts[1] * 0.2 - 21.6,
+      chroma: (amounts[1] - 4.0) / 100.0,
+      hue: 0,
+    }
+  })
+
+  expect fit.parts == [972, 8, 20] and fit.error < 0.05
+}
