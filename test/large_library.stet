@@ -1,7 +1,9 @@
 // Searches a large library at a spectrophotometer's 36 wavelengths, for colours that it has
 // printed, and then corrects the heaviest batch from it.
 import random
-import spotink { Batch, Ink, InkReading, Kitchen, Portion, Reading, Recipe, Target, Weight }
+import spotink {
+  Batch, Ink, InkReading, Kitchen, Portion, Reading, Recipe, SearchOptions, Target, Weight,
+}
 
 const wavelengths = [
   380, 390, 400, 410, 420, 430, 440, 450, 460, 470, 480, 490, 500, 510, 520, 530, 540, 550,
@@ -60,6 +62,13 @@ fn main() -> u8 {
     best = kitchen.search(Target { swatch }, max_inks)[0]
     Console.print("{best.recipe} has an error of {best.error}, after {Clock.monotonic() - start}")
     if best.recipe != printed { return 1 }
+
+    // The print's smallest ink has 7 parts.
+    at_seven = kitchen.search(Target { swatch }, max_inks, SearchOptions { minimum: 7 })[0]
+    at_ten = kitchen.search(Target { swatch }, max_inks, SearchOptions { minimum: 10 })[0]
+    Console.print("with a minimum of 10, {at_ten.recipe} has an error of {at_ten.error}")
+    if at_seven.recipe != printed or at_ten.error > 0.5 { return 1 }
+    if at_ten.recipe.portions.any(portion => portion.parts < 10) { return 1 }
   }
 
   if corrects_heaviest_batch(kitchen) { 0 } else { 1 }

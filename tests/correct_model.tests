@@ -178,6 +178,33 @@ test "any correction only adds what's allowed, and its numbers are those of its 
   }
 }
 
+type Minimum = Int where 1 <= it <= 1000
+
+test "a minimum changes only the recipe to file, whose numbers are those of its own parts" (
+  seed: u64,
+  batch_digits: Digits,
+  minimum: Minimum,
+) {
+  var rng = random.new(seed)
+  room = rng.below(300)
+  job = any_job(edit rng, 10.pow(batch_digits), room)
+  plain = job.corrections()
+  corrections = Job { ..job, options: SearchOptions { ..job.options, minimum } }.corrections()
+  expect corrections.size == plain.size
+  for at, found in corrections {
+    filed = found.to_file
+    expect found == Correction { ..plain[at], to_file: filed }
+    expect filed.recipe.portions.all(portion => portion.parts >= minimum)
+    if plain[at].to_file.recipe.portions.all(portion => portion.parts >= minimum) {
+      expect filed == plain[at].to_file
+    }
+
+    parts =
+      job.grams_in(filed.recipe.portions.map(each => Weight { ink: each.ink, grams: each.parts }))
+    expect job.has_numbers(parts, filed.colour, [filed.error, filed.second_error, filed.drift])
+  }
+}
+
 // The sample is fixed here too.
 test "a batch that can be put right is, whatever its weight and the strength of its inks" {
   var rng = random.new(2)

@@ -107,3 +107,31 @@ test "a tint of very strong inks is found again, though it's dark at the minimum
     expect kitchen.search(print_of(kitchen, tint), 3, SearchOptions { minimum })[0].error == 0.0
   }
 }
+
+test "no split of two inks that meets the minimum beats the search" {
+  kitchen = kitchen_of(base_inks()[2..4])
+  target = each(foreign_swatch(580, 1.5), foreign_swatch(640, 3), Target { swatch: flat(0) })
+  minimum = each(2, 40, 350, 500)
+  splits = List
+    .filled_by(1001, first => [first, 1000 - first])
+    .filter(parts => parts.all(part => part == 0 or part >= minimum))
+  expect kitchen.search(target, 2, SearchOptions { minimum })[0].error
+    == splits.map(parts => error_of(kitchen, parts, target)).min()
+}
+
+test "no recipe of four inks on a grid that meets the minimum beats the search" {
+  kitchen = kitchen_of(base_inks().first_items(4))
+  target = foreign_swatch(each(420.0, 490.0, 560.0, 660.0), each(0.3, 5.0))
+  minimum = each(30, 200)
+  found = kitchen.search(target, 4, SearchOptions { minimum })[0].error
+  steps = [0, minimum, minimum + 1, minimum + 20, 250, 400, 600, 1000 - minimum]
+  for a in steps {
+    for b in steps {
+      for c in steps {
+        rest = 1000 - a - b - c
+        if rest != 0 and rest < minimum { continue }
+        expect found <= error_of(kitchen, [rest, a, b, c], target)
+      }
+    }
+  }
+}

@@ -132,11 +132,15 @@ fn Pigment.ink(self, name: Str) -> Ink {
   )
 }
 
+type Minimum = Int where 1 <= it <= 1000
+
 test "any inks and any swatch give sound recipes, in order" (
   pigments: [Pigment; 4],
   levels: [u8; 16],
   max_inks: MaxInks,
+  any_minimum: Minimum,
 ) {
+  minimum = each(1, any_minimum)
   kitchen = kitchen_of(List.filled_by(4, at => pigments[at].ink("ink {at}")))
   target = Target {
     swatch: List.filled_by(16, at => Reading {
@@ -145,14 +149,14 @@ test "any inks and any swatch give sound recipes, in order" (
     }),
   }
 
-  matches = kitchen.search(target, max_inks, SearchOptions { count: 99 })
+  matches = kitchen.search(target, max_inks, SearchOptions { count: 99, minimum })
   expect matches.size >= 4
   expect matches.map(found => found.error).is_sorted()
   expect Set.of(matches.map(found => found.recipe.portions.map(portion => portion.ink))).size
     == matches.size
   for found in matches {
     parts = found.recipe.portions.map(portion => portion.parts)
-    expect parts.size <= max_inks and parts.sum() == 1000 and parts.all(part => part > 0)
+    expect parts.size <= max_inks and parts.sum() == 1000 and parts.all(part => part >= minimum)
     expect found == kitchen.assess(found.recipe, target)
   }
 }
@@ -163,7 +167,7 @@ test "measurements at the ends of their ranges still give recipes with finite er
     ((strength, scattering)) => pigment("{strength} {scattering}", 500, 40, strength, scattering)
   )
   kitchen = Kitchen(sampled, flat(each(0.0, 1.0)), inks)
-  options = SearchOptions { count: 999 }
+  options = SearchOptions { count: 999, minimum: each(1, 2, 250) }
   matches = kitchen.search(Target { swatch: flat(each(0.0, 0.5, 1.0)) }, 4, options)
   expect matches.size >= 5
   expect matches.all(found => (found.error + found.second_error + found.drift).is_finite())
