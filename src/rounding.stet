@@ -103,8 +103,9 @@ fn round(
   }
 
   // An ink that's held at the floor is often strong, and a few parts more of it may let the others
-  // come nearer to whole parts. So it's raised for as long as they can make up for that.
-  is_held = floor > 0 and blend.amounts[ink] == 0.0
+  // come nearer to whole parts. So it's raised for as long as they can make up for that. Only the
+  // last few inks are, since the tries multiply with each one.
+  is_held = floor > 0 and blend.amounts[ink] == 0.0 and free.size <= max_raised_inks
   tries = if is_held {
     List.filled_by(held_reach, extra => extra)
   } else {
@@ -130,8 +131,9 @@ fn round(
   }
 }
 
-// The most whole amounts that are tried of an ink that's held at the floor.
+// How many whole amounts are tried of an ink that's held at the floor, and for how many inks.
 const held_reach = 5
+const max_raised_inks = 4
 
 // Returns the whole numbers on either side, the nearer first.
 fn neighbours(amount: F64) -> List<Int> {
