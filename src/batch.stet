@@ -108,20 +108,26 @@ internal fn Batch.to_recipe(self, library: [Text], minimum: Int = 1) -> Recipe {
   require 1 <= minimum <= total_parts
 
   claim every portion in result.portions { not @lacks(portion.ink) }
+  claim result.meets(minimum)
 
   weights =
     @weights.sorted_by(weight => library.find(weight.ink) else panic("the ink is in the library"))
+  prove every weight in weights { not @lacks(weight.ink) }
   var portions = share_out(weights, total_parts)
   if portions.any(portion => 0 < portion.parts < minimum) {
     portions =
       share_with_minimum(inks_to_keep(weights, minimum), short_inks(portions, minimum), minimum)
   }
 
+  prove every portion in portions { not @lacks(portion.ink) }
   Recipe(portions) catch e { panic("a batch's rounded shares are a recipe, but {e}") }
 }
 
 // Rounds each ink's share of the parts down, and gives the spare ones to the largest remainders.
 fn share_out(weights: [Weight], parts: Int) -> List<Portion> {
+  claim result.size == weights.size
+    and every at, portion in result { portion.ink == weights[at].ink }
+
   total = weights.sum(weight => weight.grams)
   var portions =
     weights.map(weight => Portion { ink: weight.ink, parts: weight.grams * parts / total })
@@ -140,6 +146,8 @@ fn short_inks(portions: [Portion], minimum: Int) -> List<Text> {
 // Leaves out the inks whose shares are nearer to 0 than to the minimum, and then the lightest until
 // each can have the minimum. The heaviest ink always stays.
 fn inks_to_keep(weights: [Weight], minimum: Int) -> List<Weight> {
+  claim every weight in result { weights.has(weight) }
+
   total = weights.sum(weight => weight.grams)
   preferred = weights.count(weight => 2 * weight.grams * total_parts >= minimum * total)
   heaviest_first = weights.sorted_by(weight => -weight.grams)
@@ -150,6 +158,9 @@ fn inks_to_keep(weights: [Weight], minimum: Int) -> List<Weight> {
 // Holds the inks that are `short` at the minimum, and shares the other parts among the rest. If
 // that leaves more inks short, they're held too.
 fn share_with_minimum(weights: [Weight], short: [Text], minimum: Int) -> List<Portion> {
+  claim result.size == weights.size
+  claim every at, portion in result { portion.ink == weights[at].ink and portion.parts >= minimum }
+
   var free = weights.filter(weight => not short.has(weight.ink))
 
   // If every ink is short, they have to make up the whole between them.

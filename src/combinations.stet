@@ -20,6 +20,7 @@ pub fn closest_recipes(
 
   claim every recipe in result { recipe.portions.size <= max_inks }
   claim every recipe in result { is_made_from(recipe, names) }
+  claim every recipe in result { recipe.meets(minimum) }
   claim if max_inks >= 1 and names.size >= 1 { result.size >= 1 }
 
   // At a minimum of 1, a combination's fit may leave inks out, and so compete with a smaller
@@ -33,6 +34,7 @@ pub fn closest_recipes(
     invariant every inks in combinations { inks.size == size }
     invariant every _, kept in closest { kept.recipe.portions.size <= max_inks }
     invariant every _, kept in closest { is_made_from(kept.recipe, names) }
+    invariant every _, kept in closest { kept.recipe.meets(minimum) }
 
     combinations = with_one_more(combinations, names.size)
     fits = parallel.map(
@@ -40,6 +42,8 @@ pub fn closest_recipes(
       inks => best_fit(inks.size, floor, amounts => miss_of(inks, amounts)),
     )
     for at, inks in combinations {
+      invariant closest.size >= 1 or (size == 0 and at == 0)
+
       if floor > 0 and not needs_every_ink(inks, fits[at], edit smallest_errors) { continue }
       recipe = recipe_of(inks.map(ink => names[ink]), fits[at])
       used = recipe.portions.map(portion => portion.ink)
@@ -55,6 +59,8 @@ pub fn closest_recipes(
 // combination so far, `smallest_errors` has the smallest error with all or some of its inks, and
 // this one is added to it.
 fn needs_every_ink(inks: [Int], fit: Fit, edit smallest_errors: Map<List<Int>, F64>) -> Bool {
+  claim if inks.size == 1 { result }
+
   error = to_six_places(fit.error)
   without_one = List.filled_by(inks.size, at => inks[..at] + inks[at + 1..])
   rivals = without_one.filter_map(fewer => smallest_errors.get(fewer))
@@ -167,6 +173,7 @@ fn with_one_more(combinations: [List<Int>], ink_count: Int) -> List<List<Int>> {
 fn recipe_of(names: [Text], fit: Fit) -> Recipe {
   claim result.portions.size <= names.size
   claim is_made_from(result, names)
+  claim every portion in result.portions { fit.parts.has(portion.parts) }
 
   portions = List.filled_by(names.size, at => Portion { ink: names[at], parts: fit.parts[at] })
   Recipe(portions) catch e { panic("a fit of different inks is a recipe, but {e}") }

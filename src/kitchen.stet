@@ -247,6 +247,10 @@ pub fn Kitchen.search<n, E>(
   }
 
   claim if succeeds {
+    every found in result { found.recipe.meets(options.minimum) }
+  }
+
+  claim if succeeds {
     every found in result { @is_true_report(found, target) }
   }
 
@@ -388,6 +392,10 @@ pub fn Kitchen.correct<n>(
   }
 
   claim if succeeds {
+    every found in result { found.to_file.recipe.meets(options.minimum) }
+  }
+
+  claim if succeeds {
     every found in result { @is_true_correction(found, batch, drawdown, target) }
   }
 
@@ -465,6 +473,8 @@ fn Kitchen.correction_of<n>(
   test_print: Drawdown<n>,
   minimum: Int,
 ) -> Correction fails Refusal {
+  require 1 <= minimum <= total_parts
+
   claim if batch.weights.all(weight => @can_use(weight.ink))
       and additions.all(added => @can_use(added.ink)) {
     succeeds
@@ -477,7 +487,9 @@ fn Kitchen.correction_of<n>(
         <= batch.weights.size + additions.count(added => batch.lacks(added.ink))
   }
 
-  claim if succeeds { @is_judged_by(test_print, result) }
+  claim if succeeds {
+    @is_judged_by(test_print, result) and result.to_file.recipe.meets(minimum)
+  }
 
   corrected = batch.with_added(additions)
   recipe = corrected.to_recipe(@ink_names(), minimum)

@@ -46,6 +46,10 @@ spec fn has_no_repeats(portions: [Portion]) -> Bool {
   }
 }
 
+internal spec fn Recipe.meets(self, minimum: Int) -> Bool {
+  every portion in @portions { portion.parts >= minimum }
+}
+
 pub Recipe is Equal
 
 pub Recipe is Shown {

@@ -12,7 +12,7 @@ pub type Fit { pub readonly parts: List<Int>, pub readonly error: F64 }
 pub fn best_fit(ink_count: Int, floor: Int, miss_of: fn([F64]) -> Offset) -> Fit {
   require ink_count >= 1, floor >= 0, ink_count * floor <= total_parts
 
-  claim result.parts.size == ink_count
+  claim result.parts.size == ink_count and result.parts.all(part => part >= floor)
 
   least = List.filled(ink_count, floor)
   var best = topped_up(least, 0, miss_of)
@@ -85,10 +85,10 @@ fn round(
   miss_of: fn([F64]) -> Offset,
   edit best: Fit,
 ) {
-  proved require settled.all(part => part >= 0), settled.sum() <= 1000
-  proved require best.parts.size == settled.size
+  proved require floor >= 0, settled.all(part => part >= floor), settled.sum() <= 1000
+  proved require best.parts.size == settled.size, best.parts.all(part => part >= floor)
 
-  claim best.parts.size == settled.size
+  claim best.parts.size == settled.size and best.parts.all(part => part >= floor)
 
   decreases free.size
 
@@ -154,7 +154,7 @@ fn neighbours(amount: F64) -> List<Int> {
 fn topped_up(settled: [Int], ink: Int, miss_of: fn([F64]) -> Offset) -> Fit {
   proved require settled.all(part => part >= 0), settled.sum() <= 1000
 
-  claim result.parts.size == settled.size
+  claim result.parts.size == settled.size and every at, part in result.parts { part >= settled[at] }
 
   var parts = copy settled
   parts[ink] += total_parts - settled.sum()
