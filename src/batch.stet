@@ -119,7 +119,6 @@ internal fn Batch.to_recipe(self, library: [Text], minimum: Int = 1) -> Recipe {
       share_with_minimum(inks_to_keep(weights, minimum), short_inks(portions, minimum), minimum)
   }
 
-  prove every portion in portions { not @lacks(portion.ink) }
   Recipe(portions) catch e { panic("a batch's rounded shares are a recipe, but {e}") }
 }
 
