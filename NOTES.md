@@ -27,7 +27,6 @@
 - Inks mix in proportion to their parts, with no correction for density or for the film's surface gloss.
 - To find a colour, reflectance is taken to be linear between samples and level beyond them, and is summed every 5 nm from 380 to 780 nm. At least one sampled wavelength has to be in that range.
 - A search returns the closest recipes however far off they are. It may return fewer than were asked for, since a set of inks that does best without one of them isn't listed. Nor is a set with too many inks for each to have the minimum.
-- The minimum is from 1 to 1000 parts, and is 1 unless given. Any other refuses a search or a correction. It doesn't apply to grams, or to a recipe that's assessed or predicted.
 - The cost rule only orders the results. It's called once for each set of inks, on that set's closest recipe, and the parts aren't adjusted to lower the price.
 - A correction's expected Lab colour under each light is the drawdown's, plus the prediction for the new weights' exact proportions, minus that for the old. It isn't limited to colours that can exist.
 - Each set of added inks gives its closest correction, and the lighter of two with equal errors. It's left out unless it's closer than each that adds only some of its inks, or none. Adding nothing is always a candidate.
