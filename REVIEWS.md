@@ -44,3 +44,25 @@ All of it went through a caller that isn't committed. The model was written sepa
 - 20,000 recipes to file, checked for which inks are kept, raised and left out.
 - 9,000 searches and corrections with twin, ready-mixed, opaque and very strong inks, black or white paper and odd swatches. None panicked, though 11 corrections were stopped after 10 s (bug 1).
 - Searches of up to 12 of 12 inks (under 5 s), README.md's example from another project, and the demo.
+
+## 2027-01-07, second review, of 03f8e96
+No new bug was found. The code hasn't changed since the review above, so its two bugs are still open. The inputs are written as they are there.
+
+### For the owner to decide
+None of these breaks a rule outright, but each could hurt a user. The worst is first.
+- **Should a match that's far off be flagged, or ranked in another way?** For a magenta that's out of reach, the first recipe is a greenish grey. Search the shop for the print of 500 magenta + 500 clear, with 3 inks, choosing from all but magenta. The first is 869 clear + 29 cyan + 102 black, whose Lab is (55, -4, -4) against the swatch's (55, 74, -49). Its error is only 13.75, while a plainer grey, 889 clear + 111 black, has 29.19. That's what CIEDE2000 gives, and a separate model agrees, but the formula is meant for small differences. Corrections do it too, as in the next case. README.md doesn't warn that a large error can rank colours wrongly.
+- **Are a correction's misses still rare enough, when the colour is out of reach?** Rule 6 allows them and points to README.md's limits. For two or three inks and room for up to 500 g, those are 1 miss of over 0.1 in 13,000 trials, by 3, with a batch of 2 g. In the shop, with batches of about 200 to 1,000 g and unrelated swatches, there were 75 in 20,000. Of those, 45 were by over 1, and the worst was by 15.5. Wherever the miss was over 0.5, the best was itself over 13 away.
+  - So more room can give a worse answer. Take 960 g clear + 40 g yellow + 10 g cyan, with its own print as the drawdown, the print of 260 yellow + 710 magenta + 30 clear as the swatch, and black and cyan to choose from. With room for 250 g, the first correction adds 174 g black + 38 g cyan, with an error of 16.42. With 300 g or 500 g, it adds 191 g black, with 31.94. Both give a grey.
+- **Should README.md's times allow for greys?** It gives 40 s for 6 of 24 inks. In test/large_library.stet's kitchen, that script's first print took 43 s with 6 inks allowed, but a swatch of 0.18 at every wavelength took **253 s**, and one of 0.05 took 172 s. With 5 allowed, they took 7 s, 28 s and 24 s. Also, a minimum can cost more than "about a quarter longer". With all of 12 inks allowed and the bare paper as the swatch, a minimum of 2 took 15 s, where 1 took 7 s.
+- **Should a line of 0 parts count as repeating an ink?** `Recipe(…)` refuses 1000 clear + 0 cyan + 0 cyan, saying "cyan is in the recipe twice", while `Batch(…)` accepts the same lines in grams. README.md allows that refusal, but NOTES.md says that an ink with 0 parts "is dropped from a recipe" and "isn't refused". A form with two unused rows would meet it.
+- **Should recipes with the same parts be equal?** `==` depends on their order, and a search's order is that of the inks to choose from, which the docs don't say. README.md's search gives 483 clear + 285 yellow + 232 cyan. With `inks: ["cyan", "yellow", "clear"]` it gives the same parts in reverse, and the two aren't equal. A shop that looks for a recipe in its files this way would miss it.
+
+### Tried, with nothing wrong
+All of it went through callers that aren't committed. The reference was a separate model with a different optimiser (differential evolution), which shares the package's CIE tables.
+- 1,500 searches and corrections at a minimum of 1, against the code from before the ticket (ef649ce). Every list was identical, and the total time was the same.
+- 1,600 searches for neutral and nearly neutral greys, where hue has no direction. None was more than 0.24 above the reference.
+- 75,000 corrections that had a known exact answer, with only two to four inks offered, and in a quarter of them just enough room. Each came within 0.3, and its error agreed with the model.
+- 20,000 corrections towards a variation on the batch's own recipe, and 1,500 with very strong inks. One was more than 0.4 above the reference, and its best was 38 away.
+- Batches of up to eight inks and 200 kg (each under 0.4 s), and kitchens of 31, 401 and 2,048 wavelengths.
+- The same 1,000 calls twice, which gave the same answers. With the inks reordered, the smallest error changed only for two corrections that were 45 or more away.
+- From another project: cost rules that call `assess` or `search` or fail with a `Refusal`, an infinite tolerance, and the largest `count`. Nothing panicked in any of this.
