@@ -254,6 +254,13 @@ pub fn Kitchen.search<n, E>(
     every found in result { @is_true_report(found, target) }
   }
 
+  // No recipe has all the inks of another that's at least as close.
+  claim if succeeds {
+    every found in result {
+      every other in result { identical(other, found) or not other.makes_needless(found) }
+    }
+  }
+
   // No price puts a recipe that's outside the tolerance ahead of a closer one.
   claim if succeeds {
     every later in 0..result.size {

@@ -27,6 +27,13 @@ pub data Match {
   price: Int,
 }
 
+// Says whether this match is as close as the other, and has no ink that the other doesn't.
+internal spec fn Match.makes_needless(self, other: Match) -> Bool {
+  @error <= other.error and every portion in @recipe.portions {
+    any theirs in other.recipe.portions { theirs.ink == portion.ink }
+  }
+}
+
 // One print's colours under a target's two lights.
 pub data Colours { first: Lab, second: Lab }
 

@@ -1,7 +1,8 @@
 // A search doesn't list a set of inks if some of them come as close without the others.
-import spotink { Match, Recipe, SearchOptions }
+import random
+import spotink { Ink, Match, Recipe, SearchOptions, Target }
 import ./readme_shop
-import ./shop { base_inks, kitchen_of, print_of, recipe_of }
+import ./shop { base_inks, flat, kitchen_of, print_of, recipe_of }
 
 fn inks_of(found: Match) -> List<Text> { found.recipe.portions.map(portion => portion.ink) }
 
@@ -30,4 +31,48 @@ test "an ink and its copy aren't offered together" {
     == ["483 clear + 285 yellow + 232 cyan: 0.51", "483 clear + 285 yellow + 232 copy: 0.51"]
   expect inks_of(found[2]) == ["yellow", "cyan"] and found[2].error.to_fixed(2) == "9.21"
   expect not found.any(other => has_both(other, "cyan", "copy"))
+}
+
+// Clear, two other inks, and a fourth that may be a copy of one of them or ready mixed with clear.
+fn any_inks(edit rng: random.Rng) -> List<Ink> {
+  var colours = copy base_inks()[1..]
+  rng.shuffle(edit colours)
+  var fourth = Ink { ..colours[rng.below(3)], name: "fourth" }
+  strength = [1.0, 0.5][rng.below(2)]
+  for edit reading in fourth.readings {
+    reading.absorption *= strength
+    reading.scattering *= strength
+  }
+
+  var inks: List<Ink> = [base_inks()[0], colours[0], colours[1], fourth]
+  rng.shuffle(edit inks)
+  inks
+}
+
+type Minimum = Int where 1 <= it <= 400
+
+test "at any minimum, a set is left out only if some of its inks come as close, and always then" (
+  seed: u64,
+  any_minimum: Minimum,
+) {
+  var rng = random.new(seed)
+  kitchen = kitchen_of(any_inks(edit rng))
+  names = kitchen.usable_inks()
+  parts = rng.below(1001)
+  print = print_of(kitchen, recipe_of([(parts, names[0]), (1000 - parts, names[1])]))
+  target = [print, Target { swatch: flat(rng.float()) }][rng.below(2)]
+  minimum = each(1, any_minimum)
+  options = SearchOptions { count: 99, tolerance: [0.0, 1.0, 99.0][rng.below(3)], minimum }
+  listed = kitchen.search(target, 4, options, parts_of_colour)
+
+  // Each bit says whether an ink is among the few.
+  for bits in 1..16 {
+    few = names.filter(name => (bits >> (names.find(name) else panic("it's a name"))) % 2 == 1)
+    closest = kitchen.search(target, 4, SearchOptions { inks: few, minimum })[0].error
+    expect listed.any(found => found.error <= closest and inks_of(found).all(ink => few.has(ink)))
+    for found in listed {
+      has_more = found.recipe.portions.size > few.size and few.all(ink => inks_of(found).has(ink))
+      expect not has_more or found.error < closest
+    }
+  }
 }
