@@ -1,8 +1,7 @@
 # Notes
 
 ## Open questions
-- **What's filed when the minimum can't be met as the ticket prefers?** At a minimum of 400, three equal inks are each nearer to 400 than to 0, but only two fit. Here the lightest are left out. And if every ink falls short, those that stay have to make up 1000 between them, so they can get more than the minimum.
-- **Is a set of inks listed if the minimum makes it no closer than some of its inks alone?** Here it isn't, as at a minimum of 1. So in a search for 997 clear + 3 cyan with a minimum of 10, 990 clear + 10 cyan isn't offered after 1000 clear.
+None.
 
 ## Rules that must always hold
 1. A recipe's parts are never negative, and add up to exactly 1000.
@@ -16,6 +15,7 @@
 9. Each error that I'm told of a correction belongs to the very grams, or filed parts, beside it.
 10. No recipe that a search or a correction gives me has an ink with fewer parts than my minimum.
 11. The minimum never changes what I'm told to add to a pot.
+12. At any minimum, no listed recipe has all the inks of another listed recipe that's at least as close.
 
 ## Other rules
 - A reading at a wavelength that isn't sampled is ignored, whatever its value. A gap is never filled in from its neighbours.
@@ -26,8 +26,8 @@
 - Ink names are compared exactly, and no two inks may share one.
 - Inks mix in proportion to their parts, with no correction for density or for the film's surface gloss.
 - To find a colour, reflectance is taken to be linear between samples and level beyond them, and is summed every 5 nm from 380 to 780 nm. At least one sampled wavelength has to be in that range.
-- A search returns the closest recipes however far off they are. It may return fewer than were asked for, since a set of inks that does best without one of them isn't listed. Nor is a set with too many inks for each to have the minimum.
-- The cost rule only orders the results. It's called once for each set of inks, on that set's closest recipe, and the parts aren't adjusted to lower the price.
+- A search returns the closest recipes however far off they are. It may return fewer than were asked for, since a set isn't listed if some of its inks come as close without the others, even where it's the minimum that holds the set back. Nor is a set with too many inks for each to have the minimum.
+- The cost rule only orders the results. It's called once for each set of inks that could be listed, on that set's closest recipe, and the parts aren't adjusted to lower the price.
 - A correction's expected Lab colour under each light is the drawdown's, plus the prediction for the new weights' exact proportions, minus that for the old. It isn't limited to colours that can exist.
 - Each set of added inks gives its closest correction, and the lighter of two with equal errors. It's left out unless it's closer than each that adds only some of its inks, or none. Adding nothing is always a candidate.
 - Corrections come in order of error. Equal errors tie, and so do all that are no larger than the tolerance, which is measured from 0, or at most 0.1 above the smallest. A tie goes to fewer added inks, then fewer added grams, then the smaller error.

@@ -8,8 +8,8 @@ import ./recipe { Portion, Recipe, total_parts }
 import ./rounding { Fit, best_fit }
 
 // Returns the closest recipe that was found for each set of inks, with at least `minimum` parts of
-// each. A set has none if it did best without one of its inks. `miss_of` takes places in `names`,
-// and an amount for each.
+// each. A set may have none if it does as well without one of its inks. `miss_of` takes places in
+// `names`, and an amount for each.
 pub fn closest_recipes(
   names: [Text],
   max_inks: Int,
@@ -25,7 +25,8 @@ pub fn closest_recipes(
 
   // At a minimum of 1, a combination's fit may leave inks out, and so compete with a smaller
   // combination's. Above that, there's a gap between 0 and the minimum that a descent can't cross.
-  // So a fit keeps all of its inks, and is compared with the smaller combinations' afterward.
+  // So a fit keeps all of its inks, and most fits are no closer than a smaller combination's. Those
+  // are dropped at once, which saves the search from judging them.
   floor = if minimum == 1 { 0 } else { minimum }
   var closest = Map<List<Text>, Candidate>(), smallest_errors = Map<List<Int>, F64>()
   var combinations: List<List<Int>> = [[]]

@@ -10,6 +10,7 @@ import ./measurements {
   Ink, Reading, Refusal, are_distinct, check_no_repeats, check_wavelengths, is_sampling,
   is_well_measured, reflectance_of,
 }
+import ./needless { without_needless }
 import ./recipe { Recipe, total_parts }
 import ./spectrum { Spectrum }
 import ./target { Booth, Colours, Match, Target }
@@ -224,7 +225,8 @@ spec fn Kitchen.is_reason_against_search<n>(
 
 // Returns the recipes that come closest to the target, each with a different set of inks. The best
 // is first, and a tie goes to the lower price and then to fewer inks. `cost` prices a recipe in any
-// whole unit, such as cents a kilogram. If it fails, so does the search.
+// whole unit, such as cents a kilogram. If it fails, so does the search. A set isn't listed, or
+// priced, if some of its inks come as close without the others.
 //
 // The search is refused if an ink that it may choose lacks a measurement, since to skip that ink
 // could hide the best recipe. To do without such inks, give `usable_inks()` as the options' inks.
@@ -289,8 +291,9 @@ pub fn Kitchen.search<n, E>(
   })
 
   // Each recipe is judged afresh from its whole parts, so no number from the search is reported.
+  judged = recipes.map(recipe => booth.judge(recipe, booth.colours_of(@predict(recipe)), 0))
   var matches =
-    recipes.map(recipe => booth.judge(recipe, booth.colours_of(@predict(recipe)), cost(recipe)))
+    without_needless(judged, names).map(found => Match { ..found, price: cost(found.recipe) })
   matches.sort_by(found => rank(found, options.tolerance))
   matches.truncate(options.count)
   matches

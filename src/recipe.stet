@@ -50,6 +50,8 @@ internal spec fn Recipe.meets(self, minimum: Int) -> Bool {
   every portion in @portions { portion.parts >= minimum }
 }
 
+internal fn Recipe.has(self, ink: Str) -> Bool { @portions.any(portion => portion.ink == ink) }
+
 pub Recipe is Equal
 
 pub Recipe is Shown {

@@ -76,3 +76,15 @@ test "at any minimum, a set is left out only if some of its inks come as close, 
     }
   }
 }
+
+test "a set that's left out takes no place in the count, and isn't priced" {
+  kitchen = kitchen_of(base_inks())
+  target = print_of(kitchen, recipe_of([(410, "yellow"), (590, "black")]))
+  options = SearchOptions { tolerance: 1, count: 1, minimum: each(1, 2) }
+  found = kitchen.search(target, 3, options, recipe => {
+    expect recipe.portions.map(portion => portion.ink) != ["clear", "yellow", "black"]
+    parts_of_colour(recipe)
+  })
+
+  expect found.map(best => "{best.recipe}") == ["410 yellow + 590 black"]
+}
