@@ -1,0 +1,103 @@
+// Times corrections that have tonnes of room and five inks allowed, in the shop of
+// tests/shop.tests.
+import spotink {
+  Batch, Correction, Ink, InkReading, Kitchen, Portion, Reading, Recipe, Target, Weight,
+}
+
+const sampled = [400, 420, 440, 460, 480, 500, 520, 540, 560, 580, 600, 620, 640, 660, 680, 700]
+const time_limit = 2s
+
+fn pigment(name: Str, peak: F64, width: F64, strength: F64, scattering: F64) -> Ink {
+  Ink {
+    name,
+    readings: sampled.map(wavelength => {
+      band = (-((F64(wavelength) - peak) / width).powi(2)).exp()
+      InkReading { wavelength, absorption: strength * (0.01 + band), scattering }
+    }),
+  }
+}
+
+fn flat(reflectance: F64) -> List<Reading> {
+  sampled.map(wavelength => Reading { wavelength, reflectance })
+}
+
+fn shop(has_white: Bool) -> Kitchen<16> {
+  var inks: List<Ink> = [
+    pigment("clear", 550, 50, 0, 0),
+    pigment("yellow", 430, 55, 3, 0.1),
+    pigment("magenta", 540, 50, 3, 0.05),
+    pigment("cyan", 640, 75, 4, 0.02),
+    pigment("black", 550, 900, 6, 0.05),
+    pigment("orange", 470, 70, 3, 0.3),
+  ]
+
+  if has_white { inks.push(pigment("white", 550, 50, 0, 10)) }
+  Kitchen(sampled, flat(0.85), inks)
+}
+
+fn print_of(portions: [(Int, Str)]) -> List<Reading> {
+  bands = shop(true).predict(Recipe(portions.map(((parts, ink)) => Portion { ink, parts }))).bands
+  List.filled_by(16, at => Reading { wavelength: sampled[at], reflectance: bands[at] })
+}
+
+fn batch_of(weights: [(Int, Str)]) -> Batch {
+  Batch(weights.map(((grams, ink)) => Weight { ink, grams }))
+}
+
+data Job {
+  has_white: Bool = true,
+  batch: Batch,
+  drawdown: List<Reading>,
+  swatch: List<Reading>,
+  room: Int,
+}
+
+data Failed { why: Text }
+
+// Other scripts share the cores, so a job that's too slow gets a second try.
+fn Job.correct_in_time(self) -> List<Correction> {
+  (kitchen, target) = (shop(@has_white), Target { swatch: @swatch })
+  for _ in 0..2 {
+    start = Clock.monotonic()
+    found = kitchen.correct(@batch, @drawdown, target, @room, 5)
+    took = Clock.monotonic() - start
+    if took <= time_limit { return found }
+    Console.print("{@batch}, with room for {@room} g, took {took}")
+  }
+
+  fail Failed { why: "a correction took over {time_limit}" }
+}
+
+fn Job.check_first(self, expected: Str) {
+  first = @correct_in_time()[0]
+  got = "[{first.additions.map(added => added.ink).join(", ")}]: {first.error.to_fixed(2)}"
+  if got != expected {
+    fail Failed { why: "{@batch} got {got}, and not {expected}" }
+  }
+}
+
+fn check_known_jobs() {
+  Job {
+    batch: batch_of([(3_800_000, "white"), (1_200_000, "clear")]),
+    drawdown: flat(0.926),
+    swatch: flat(0.93),
+    room: 5_000_000,
+  }.check_first("[]: 0.10")
+
+  Job {
+    batch: batch_of([(60, "cyan"), (940, "clear")]),
+    drawdown: print_of([(60, "cyan"), (940, "clear")]),
+    swatch: flat(0.85),
+    room: 9_999_000,
+  }.check_first("[clear]: 0.00")
+
+  Job {
+    has_white: false,
+    batch: batch_of([(4_200_000, "clear"), (50_000, "black"), (750_000, "orange")]),
+    drawdown: print_of([(840, "clear"), (10, "black"), (150, "orange")]),
+    swatch: print_of([(130, "orange"), (860, "cyan"), (10, "magenta")]),
+    room: 5_000_000,
+  }.check_first("[magenta, cyan, black]: 4.26")
+}
+
+fn main() { check_known_jobs() }
