@@ -1,5 +1,6 @@
 // Times corrections that have tonnes of room and five inks allowed, in the shop of
 // tests/shop.tests.
+import random
 import spotink {
   Batch, Correction, Ink, InkReading, Kitchen, Portion, Reading, Recipe, Target, Weight,
 }
@@ -35,12 +36,12 @@ fn shop(has_white: Bool) -> Kitchen<16> {
   Kitchen(sampled, flat(0.85), inks)
 }
 
-fn print_of(portions: [(Int, Str)]) -> List<Reading> {
+fn print_of(portions: [(Int, Text)]) -> List<Reading> {
   bands = shop(true).predict(Recipe(portions.map(((parts, ink)) => Portion { ink, parts }))).bands
   List.filled_by(16, at => Reading { wavelength: sampled[at], reflectance: bands[at] })
 }
 
-fn batch_of(weights: [(Int, Str)]) -> Batch {
+fn batch_of(weights: [(Int, Text)]) -> Batch {
   Batch(weights.map(((grams, ink)) => Weight { ink, grams }))
 }
 
@@ -100,4 +101,40 @@ fn check_known_jobs() {
   }.check_first("[magenta, cyan, black]: 4.26")
 }
 
-fn main() { check_known_jobs() }
+// One to four inks, from traces to large shares, and often on a base of clear.
+fn any_portions(edit rng: random.Rng, has_white: Bool) -> List<(Int, Text)> {
+  var names = shop(has_white).usable_inks()
+  rng.shuffle(edit names[rng.below(2)..])
+  others = names[1..1 + rng.below(4)].map(name => (1 + rng.below(rng.below(330) + 1), name))
+  [(1000 - others.sum(other => other.0), names[0])] + others
+}
+
+// A batch of a kilogram to five tonnes, with from a tonne of room to all that's allowed. The swatch
+// is a grey, the bare paper, another print or nearly the drawdown.
+fn any_job(edit rng: random.Rng) -> Job {
+  has_white = rng.below(3) > 0
+  portions = any_portions(edit rng, has_white)
+  kilograms = [1, 70, 5000][rng.below(3)]
+  drawdown = print_of(portions)
+  swatch = match rng.below(4) {
+    0 => flat(rng.float())
+    1 => flat(0.85)
+    2 => print_of(any_portions(edit rng, has_white))
+    else => drawdown.map(reading => Reading { ..reading, reflectance: reading.reflectance * 1.004 })
+  }
+
+  most = 10_000_000 - 1000 * kilograms
+  Job {
+    has_white,
+    batch: batch_of(portions.map(((parts, ink)) => (parts * kilograms, ink))),
+    drawdown,
+    swatch,
+    room: [most, 1_000_000 + rng.below(most - 1_000_000)][rng.below(2)],
+  }
+}
+
+fn main() {
+  var rng = random.new(1)
+  for _ in 0..200 { _ = any_job(edit rng).correct_in_time() }
+  check_known_jobs()
+}
