@@ -30,6 +30,7 @@ None.
 - The cost rule only orders the results. It's called once for each set of inks that could be listed, on that set's closest recipe, and the parts aren't adjusted to lower the price.
 - A correction's expected Lab colour under each light is the drawdown's, plus the prediction for the new weights' exact proportions, minus that for the old. It isn't limited to colours that can exist.
 - Each set of added inks gives its closest correction, and the lighter of two with equal errors. It's left out unless it's closer than each that adds only some of its inks, or none. Adding nothing is always a candidate.
+- In a kitchen of six or seven inks, with five allowed, a correction takes two seconds at most on four cores, however much room it has.
 - Corrections come in order of error. Equal errors tie, and so do all that are no larger than the tolerance, which is measured from 0, or at most 0.1 above the smallest. A tie goes to fewer added inks, then fewer added grams, then the smaller error.
 - A recipe to file has each ink's share rounded down, and a spare part for each of the largest remainders. A tie goes to the ink that's earlier in the library.
 - If that gives an ink some parts but fewer than the minimum, it's raised to the minimum when its exact share is at least half of that, and is otherwise left out. The inks that weren't short share the rest by their weights, rounded in the same way, and any that this takes below the minimum is held at it.

@@ -138,19 +138,52 @@ fn Dose.is_beyond(self, blend: Blend) -> Bool { blend.error() > @error * (1.0 + 
 
 // In a heavy batch, many doses near the best have equal errors. This looks for a lighter one in
 // less room, and cuts the room by more for as long as that works.
+//
+// Along a narrow valley only cuts of a few grams work, and it would take a million of those to
+// cover tonnes. So if the cuts go on for long they're helped by leaps, and in the end they stop.
 fn lighten(take stage: Stage, miss_of: fn([F64]) -> Offset, edit best: Dose) {
   stage.reach = 1  // This rounds many times, and the wide search for a closer dose is over.
-  var cut = 1
-  while cut > 0 {
+  var cut = 1, earlier = copy best.grams
+  for cuts in 1..=max_cuts {
     weight = best.grams.sum()
     if cut < weight {
       stage.pot.room = weight - cut
-      blend = stage.descend_from(stage.amounts_of(best.grams.map(F64)), miss_of)
-      if not best.is_beyond(blend) { round(stage, blend, miss_of, edit best) }
+      refit(stage, best.grams.map(F64), miss_of, edit best)
     }
 
     cut = if best.grams.sum() < weight { cut * 2 } else { cut / 2 }
+    if cut == 0 { break }
+    if cuts % cuts_per_leap == 0 {
+      from = replace(edit earlier, best.grams)
+      if cuts >= cuts_before_leaping { leap(stage, from, miss_of, edit best) }
+    }
   }
+}
+
+// A leap can pass over a better dose, so cuts alone get the first turn. Nearly all end within it.
+const cuts_before_leaping = 500
+const cuts_per_leap = 50
+const max_cuts = 1500
+
+// Goes on in the way that the best dose has moved from these grams: as far again, then twice as
+// far, and so on until there's nothing left to add. Whole grams only fit a valley here and there,
+// so a miss is no reason to stop.
+fn leap(take stage: Stage, from: [Int], miss_of: fn([F64]) -> Offset, edit best: Dose) {
+  to = copy best.grams
+  saved = from.sum() - to.sum()
+  var times = 1
+  while 0 < times * saved < 2 * to.sum() {
+    grams = List.filled_by(to.size, ink => max(to[ink] + times * (to[ink] - from[ink]), 0))
+    stage.pot.room = min(grams.sum(), best.room)
+    if stage.pot.room > 0 { refit(stage, grams.map(F64), miss_of, edit best) }
+    times *= 2
+  }
+}
+
+// Looks for a better dose near these grams, within the stage's room.
+fn refit(stage: Stage, grams: [F64], miss_of: fn([F64]) -> Offset, edit best: Dose) {
+  blend = stage.descend_from(stage.amounts_of(grams), miss_of)
+  if not best.is_beyond(blend) { round(stage, blend, miss_of, edit best) }
 }
 
 // Returns the lightest dose that gives exactly the same mixture. That can only be another dose if

@@ -2,7 +2,8 @@
 // tests/shop.tests.
 import random
 import spotink {
-  Batch, Correction, Ink, InkReading, Kitchen, Portion, Reading, Recipe, Target, Weight,
+  Batch, Correction, Ink, InkReading, Kitchen, Portion, Reading, Recipe, SearchOptions, Target,
+  Weight,
 }
 
 const sampled = [400, 420, 440, 460, 480, 500, 520, 540, 560, 580, 600, 620, 640, 660, 680, 700]
@@ -60,7 +61,7 @@ fn Job.correct_in_time(self) -> List<Correction> {
   (kitchen, target) = (shop(@has_white), Target { swatch: @swatch })
   for _ in 0..2 {
     start = Clock.monotonic()
-    found = kitchen.correct(@batch, @drawdown, target, @room, 5)
+    found = kitchen.correct(@batch, @drawdown, target, @room, 5, SearchOptions { count: 99 })
     took = Clock.monotonic() - start
     if took <= time_limit { return found }
     Console.print("{@batch}, with room for {@room} g, took {took}")
@@ -69,9 +70,13 @@ fn Job.correct_in_time(self) -> List<Correction> {
   fail Failed { why: "a correction took over {time_limit}" }
 }
 
+fn inks_added(found: Correction) -> Text {
+  "[{found.additions.map(added => added.ink).join(", ")}]"
+}
+
 fn Job.check_first(self, expected: Str) {
   first = @correct_in_time()[0]
-  got = "[{first.additions.map(added => added.ink).join(", ")}]: {first.error.to_fixed(2)}"
+  got = "{inks_added(first)}: {first.error.to_fixed(2)}"
   if got != expected {
     fail Failed { why: "{@batch} got {got}, and not {expected}" }
   }
@@ -99,6 +104,26 @@ fn check_known_jobs() {
     swatch: print_of([(130, "orange"), (860, "cyan"), (10, "magenta")]),
     room: 5_000_000,
   }.check_first("[magenta, cyan, black]: 4.26")
+}
+
+// These sets' closest grams are at the far end of a narrow valley. The errors are those that are
+// reached by following it a few grams at a time.
+fn check_narrow_valleys() {
+  for (ink, grey, added, closest) in [
+    ("white", 0.3, "[magenta, orange]", 23.371411),
+    ("magenta", 0.05, "[yellow, black]", 10.728857),
+  ] {
+    job = Job {
+      batch: batch_of([(37_000, ink)]),
+      drawdown: print_of([(1000, ink)]),
+      swatch: flat(grey),
+      room: 9_000_000,
+    }
+
+    if not job.correct_in_time().any(each => inks_added(each) == added and each.error <= closest) {
+      fail Failed { why: "adding {added} to {ink} didn't come within {closest}" }
+    }
+  }
 }
 
 // One to four inks, from traces to large shares, and often on a base of clear.
@@ -137,4 +162,5 @@ fn main() {
   var rng = random.new(1)
   for _ in 0..200 { _ = any_job(edit rng).correct_in_time() }
   check_known_jobs()
+  check_narrow_valleys()
 }
