@@ -11,6 +11,7 @@ pub data Weight { ink: Text, grams: Int }
 pub type Batch { pub readonly weights: List<Weight> }
   claim every weight in @weights { weight.grams > 0 }
   claim 1 <= @weights.sum(weight => weight.grams) <= 10_000_000
+  claim are_distinct(@weights.map(weight => weight.ink))
 
 // Makes a batch, and leaves out any ink that weighs nothing.
 pub fn Batch.new(weights: [Weight]) -> Batch fails Refusal {
@@ -181,6 +182,11 @@ fn share_with_minimum(weights: [Weight], short: [Text], minimum: Int) -> List<Po
 }
 
 pub Batch is Equal
+
+pub proof fn equality_goes_by_grams(first: Batch, second: Batch) {
+  claim (first == second)
+    == every ink: Text { grams_in(first.weights, ink) == grams_in(second.weights, ink) }
+}
 
 pub Weight is Shown {
   fn text(self) -> Text { "{@grams} g {@ink}" }

@@ -7,6 +7,7 @@ pub data Portion { ink: Text, parts: Int }
 pub type Recipe { pub readonly portions: List<Portion> }
   claim every portion in @portions { portion.parts > 0 }
   claim @portions.sum(portion => portion.parts) == 1000
+  claim has_no_repeats(@portions)
 
 pub type BadRecipe = parts_out_of_range(Portion) | wrong_total(Int) | repeated_ink(Text)
 
@@ -53,6 +54,15 @@ internal spec fn Recipe.meets(self, minimum: Int) -> Bool {
 internal fn Recipe.has(self, ink: Str) -> Bool { @portions.any(portion => portion.ink == ink) }
 
 pub Recipe is Equal
+
+spec fn parts_in(portions: [Portion], ink: Str) -> Int {
+  portions.sum(portion => if portion.ink == ink { portion.parts } else { 0 })
+}
+
+pub proof fn equality_goes_by_parts(first: Recipe, second: Recipe) {
+  claim (first == second)
+    == every ink: Text { parts_in(first.portions, ink) == parts_in(second.portions, ink) }
+}
 
 pub Recipe is Shown {
   fn text(self) -> Text {
