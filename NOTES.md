@@ -16,6 +16,7 @@ None.
 10. No recipe that a search or a correction gives me has an ink with fewer parts than my minimum.
 11. The minimum never changes what I'm told to add to a pot.
 12. At any minimum, no listed recipe has all the inks of another listed recipe that's at least as close.
+13. Whether two recipes, or two batches, are equal depends only on how much of each ink they have.
 
 ## Other rules
 - A reading at a wavelength that isn't sampled is ignored, whatever its value. A gap is never filled in from its neighbours.

@@ -8,7 +8,8 @@ pub const max_grams = 10_000_000
 
 pub data Weight { ink: Text, grams: Int }
 
-pub type Batch { pub readonly weights: List<Weight> }
+// As in a Recipe, the private field is what lets a batch have its own `equals`.
+pub type Batch { pub readonly weights: List<Weight>, unordered: () = () }
   claim every weight in @weights { weight.grams > 0 }
   claim 1 <= @weights.sum(weight => weight.grams) <= 10_000_000
   claim are_distinct(@weights.map(weight => weight.ink))
@@ -181,11 +182,32 @@ fn share_with_minimum(weights: [Weight], short: [Text], minimum: Int) -> List<Po
   }
 }
 
-pub Batch is Equal
+// The order of the inks doesn't count.
+pub Batch is Equal {
+  fn equals(self, other: Batch) -> Bool {
+    @weights.all(weight => other.weights.has(weight))
+      and other.weights.all(weight => @weights.has(weight))
+  }
+}
 
 pub proof fn equality_goes_by_grams(first: Batch, second: Batch) {
-  claim (first == second)
-    == every ink: Text { grams_in(first.weights, ink) == grams_in(second.weights, ink) }
+  claim (first == second) == every ink: Text {
+    grams_in(first.weights, ink) == grams_in(second.weights, ink)
+  }
+
+  each_ink_has_one_line(first.weights)
+  each_ink_has_one_line(second.weights)
+}
+
+proof fn each_ink_has_one_line(weights: [Weight]) {
+  require are_distinct(weights.map(weight => weight.ink))
+
+  claim every weight in weights { grams_in(weights, weight.ink) == weight.grams }
+  claim every ink: Text {
+    grams_in(weights, ink) == 0 or any weight in weights { weight.ink == ink }
+  }
+
+  if weights.size > 0 { each_ink_has_one_line(weights[..weights.size - 1]) }
 }
 
 pub Weight is Shown {

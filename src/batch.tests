@@ -55,8 +55,8 @@ test "any batch is filed as if each part went in turn to the ink that's owed mos
   }
 
   batch = Batch(List.filled_by(5, at => Weight { ink: library[at], grams: grams[at] }).reversed())
-  expect batch.to_recipe(library)
-    == Recipe(List.filled_by(5, at => Portion { ink: library[at], parts: parts[at] }))
+  expect batch.to_recipe(library).portions
+    == Recipe(List.filled_by(5, at => Portion { ink: library[at], parts: parts[at] })).portions
 }
 
 test "a short ink is raised or left out, whichever is nearer to its exact share" {

@@ -131,7 +131,9 @@ pub fn Kitchen.assess<n, E>(
   target: Target,
   cost: readonly fn(Recipe) -> Int fails E = no_cost,
 ) -> Match fails Refusal | E {
-  claim if succeeds { @is_true_report(result, target) and result.recipe == recipe }
+  claim if succeeds {
+    @is_true_report(result, target) and identical(result.recipe, recipe)
+  }
 
   // Any other failure is the cost rule's own.
   claim (fails Refusal(_))

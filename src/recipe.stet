@@ -4,7 +4,9 @@ pub const total_parts = 1000
 
 pub data Portion { ink: Text, parts: Int }
 
-pub type Recipe { pub readonly portions: List<Portion> }
+// Only a type that has a private field may have its own `equals`, so there's one that holds
+// nothing.
+pub type Recipe { pub readonly portions: List<Portion>, unordered: () = () }
   claim every portion in @portions { portion.parts > 0 }
   claim @portions.sum(portion => portion.parts) == 1000
   claim has_no_repeats(@portions)
@@ -53,15 +55,36 @@ internal spec fn Recipe.meets(self, minimum: Int) -> Bool {
 
 internal fn Recipe.has(self, ink: Str) -> Bool { @portions.any(portion => portion.ink == ink) }
 
-pub Recipe is Equal
+// The order of the inks doesn't count.
+pub Recipe is Equal {
+  fn equals(self, other: Recipe) -> Bool {
+    @portions.all(portion => other.portions.has(portion))
+      and other.portions.all(portion => @portions.has(portion))
+  }
+}
 
 spec fn parts_in(portions: [Portion], ink: Str) -> Int {
   portions.sum(portion => if portion.ink == ink { portion.parts } else { 0 })
 }
 
 pub proof fn equality_goes_by_parts(first: Recipe, second: Recipe) {
-  claim (first == second)
-    == every ink: Text { parts_in(first.portions, ink) == parts_in(second.portions, ink) }
+  claim (first == second) == every ink: Text {
+    parts_in(first.portions, ink) == parts_in(second.portions, ink)
+  }
+
+  each_ink_has_one_line(first.portions)
+  each_ink_has_one_line(second.portions)
+}
+
+proof fn each_ink_has_one_line(portions: [Portion]) {
+  require has_no_repeats(portions)
+
+  claim every portion in portions { parts_in(portions, portion.ink) == portion.parts }
+  claim every ink: Text {
+    parts_in(portions, ink) == 0 or any portion in portions { portion.ink == ink }
+  }
+
+  if portions.size > 0 { each_ink_has_one_line(portions[..portions.size - 1]) }
 }
 
 pub Recipe is Shown {

@@ -72,7 +72,7 @@ test "a corrected batch can be corrected again" {
   first = correct(green_batch(), dark, room: 50, options: only_clear())[0]
   second = correct(first.batch, [0.11, 0.47, 0.13], options: only_clear())[0]
   expect second.additions is [clear]
-    and second.batch == batch_of([(533 + clear.grams, "clear"), (285, "yellow"), (232, "cyan")])
+    and "{second.batch}" == "{533 + clear.grams} g clear + 285 g yellow + 232 g cyan"
 }
 
 test "an addition that changes nothing isn't listed" {
@@ -106,7 +106,9 @@ test "measurements and weights at the ends of their ranges still give finite err
 
 test "a batch whose drawdown matches is left as it is" {
   found = correct(green_batch(), swatch)
-  expect found.size == 1 and found[0].additions.is_empty() and found[0].batch == green_batch()
+  expect found.size == 1
+    and found[0].additions.is_empty()
+    and found[0].batch.weights == green_batch().weights
   expect (found[0].error, found[0].second_error, found[0].drift) == (0.0, 0.0, 0.0)
 }
 

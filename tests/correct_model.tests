@@ -194,9 +194,11 @@ test "a minimum changes only the recipe to file, whose numbers are those of its 
   for at, found in corrections {
     filed = found.to_file
     expect found == Correction { ..plain[at], to_file: filed }
+    expect found.batch.weights == plain[at].batch.weights
     expect filed.recipe.portions.all(portion => portion.parts >= minimum)
     if plain[at].to_file.recipe.portions.all(portion => portion.parts >= minimum) {
       expect filed == plain[at].to_file
+        and filed.recipe.portions == plain[at].to_file.recipe.portions
     }
 
     parts =

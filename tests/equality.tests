@@ -53,3 +53,11 @@ test "a batch isn't equal to one that has a further ink" {
   (less, more) = (batch_of([(600, "clear")]), batch_of([(600, "clear"), (1, "cyan")]))
   expect less != more and more != less
 }
+
+test "a recipe is found in the shop's files, whether they're a list or a map" {
+  filed = recipe_of([(600, "clear"), (400, "cyan")])
+  wanted = recipe_of([(400, "cyan"), (600, "clear")])
+  expect [recipe_of([(1000, "clear")]), filed].find(wanted) == 1
+  jobs = Map.of_pairs([(filed.portions.sorted_by(portion => portion.ink), 17)])
+  expect jobs.get(wanted.portions.sorted_by(portion => portion.ink)) == 17
+}

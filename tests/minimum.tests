@@ -70,7 +70,7 @@ test "a recipe to file meets the minimum, and has the error of its own parts" {
   )
 
   found = correct(batch, drawdown, 0, minimum)[0]
-  expect found.batch == batch and found.to_file.recipe == filed
+  expect found.batch.weights == batch.weights and found.to_file.recipe.portions == filed.portions
   expect found.to_file.error == kitchen().assess(filed, target()).error
 }
 

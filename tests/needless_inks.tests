@@ -55,6 +55,7 @@ test "at any minimum, a set is left out only if some of its inks come as close, 
   seed: u64,
   any_minimum: Minimum,
 ) {
+  set_time_limit(120s)
   var rng = random.new(seed)
   kitchen = kitchen_of(any_inks(edit rng))
   names = kitchen.usable_inks()

@@ -15,7 +15,7 @@ test "a print's own recipe is found again, on white paper and on cream" {
   )
 
   best = kitchen.search(print_of(kitchen, recipe), 4)[0]
-  expect best.recipe == recipe and best.error == 0.0
+  expect best.recipe.portions == recipe.portions and best.error == 0.0
 }
 
 test "the search is under the target's own light" {
@@ -87,7 +87,10 @@ test "a search keeps to its choices, though another ink would match exactly" {
   target = print_of(kitchen, recipe_of([(900, "clear"), (100, "black")]))
   options = SearchOptions { inks: ["cyan", "clear", "orange"], count: 99 }
   chosen = kitchen_of([3, 0, 5].map(at => kitchen.inks[at]))
-  expect kitchen.search(target, 3, options) == chosen.search(target, 3, SearchOptions { count: 99 })
+  found = kitchen.search(target, 3, options)
+  expected = chosen.search(target, 3, SearchOptions { count: 99 })
+  expect found == expected
+  expect found.map(one => one.recipe.portions) == expected.map(one => one.recipe.portions)
 }
 
 test "of several bad inks, the refusal names the first that was given" {
