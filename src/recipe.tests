@@ -22,3 +22,13 @@ test "an ink can't be listed twice" {
   half = Portion { ink: "red", parts: 500 }
   expect Recipe([half, half]) fails :repeated_ink("red")
 }
+
+fn lines(portions: [(Int, Str)]) -> Recipe {
+  Recipe(portions.map(((parts, ink)) => Portion { ink, parts }))
+}
+
+test "a line of 0 parts doesn't count as repeating an ink" {
+  expect "{lines([(1000, "clear"), (0, "cyan"), (0, "cyan")])}" == "1000 clear"
+  expect "{lines([(600, "clear"), (0, "cyan"), (400, "cyan")])}" == "600 clear + 400 cyan"
+  expect lines([(600, "clear"), (200, "cyan"), (200, "cyan")]) fails :repeated_ink("cyan")
+}
