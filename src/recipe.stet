@@ -28,7 +28,7 @@ pub fn Recipe.new(portions: [Portion]) -> Recipe fails BadRecipe {
   claim succeeds
     == (portions.all(portion => portion.parts >= 0)
       and portions.sum(portion => portion.parts) == 1000
-      and has_no_repeats(portions))
+      and has_no_repeats(portions.filter(portion => portion.parts > 0)))
   claim if succeeds {
     result.portions == portions.filter(portion => portion.parts > 0)
   }

@@ -32,3 +32,22 @@ test "a line of 0 parts doesn't count as repeating an ink" {
   expect "{lines([(600, "clear"), (0, "cyan"), (400, "cyan")])}" == "600 clear + 400 cyan"
   expect lines([(600, "clear"), (200, "cyan"), (200, "cyan")]) fails :repeated_ink("cyan")
 }
+
+type Ink = red | blue
+type Parts = Int where -1 <= it <= 5
+
+// Says what comes of these lines, which may be a refusal.
+fn outcome(portions: [Portion]) -> Text {
+  "{Recipe(portions)}" catch e { "refused: {e}" }
+}
+
+test "a line of 0 parts, anywhere, changes neither the recipe nor the refusal" (
+  drawn: List<(Ink, Parts)>,
+  unused: Ink,
+) {
+  var portions =
+    drawn.first_items(3).map(((ink, parts)) => Portion { ink: ink.name, parts: 250 * parts })
+  without = outcome(portions)
+  portions.insert(each(0..=portions.size), Portion { ink: unused.name, parts: 0 })
+  expect outcome(portions) == without
+}
