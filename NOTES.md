@@ -23,7 +23,7 @@ None.
 - The paper and the swatch need a reading at every sampled wavelength, as an ink does. Two readings at one sampled wavelength are refused.
 - A K or S that's negative or not a number, or that's above 1e150 once multiplied by the thickness, refuses the whole library. A missing one only refuses what uses that ink.
 - If an ink has several gaps, the refusal names the shortest wavelength. If several inks have gaps, it names the first in the recipe, or in the inks to choose from.
-- An ink with 0 parts is dropped from a recipe, so it doesn't count as used and isn't refused.
+- An ink with 0 parts is dropped from a recipe, so it doesn't count as used or as repeating an ink, and isn't refused.
 - Ink names are compared exactly, and no two inks may share one.
 - Inks mix in proportion to their parts, with no correction for density or for the film's surface gloss.
 - To find a colour, reflectance is taken to be linear between samples and level beyond them, and is summed every 5 nm from 380 to 780 nm. At least one sampled wavelength has to be in that range.

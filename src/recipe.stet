@@ -33,14 +33,15 @@ pub fn Recipe.new(portions: [Portion]) -> Recipe fails BadRecipe {
     result.portions == portions.filter(portion => portion.parts > 0)
   }
 
-  for at, portion in portions {
+  present = portions.filter(portion => portion.parts != 0)
+  for at, portion in present {
     if not (0 <= portion.parts <= total_parts) { fail :parts_out_of_range(portion) }
-    if portions[..at].any(earlier => earlier.ink == portion.ink) { fail :repeated_ink(portion.ink) }
+    if present[..at].any(earlier => earlier.ink == portion.ink) { fail :repeated_ink(portion.ink) }
   }
 
-  total = portions.sum(portion => portion.parts)
+  total = present.sum(portion => portion.parts)
   if total != total_parts { fail :wrong_total(total) }
-  Recipe { portions: portions.filter(portion => portion.parts > 0) }
+  Recipe { portions: present }
 }
 
 spec fn has_no_repeats(portions: [Portion]) -> Bool {
