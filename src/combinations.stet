@@ -44,9 +44,11 @@ pub fn closest_recipes(
     )
     for at, inks in combinations {
       invariant closest.size >= 1 or (size == 0 and at == 0)
+      invariant every _, kept in closest { is_made_from(kept.recipe, names) }
 
       if floor > 0 and not needs_every_ink(inks, fits[at], edit smallest_errors) { continue }
       recipe = recipe_of(inks.map(ink => names[ink]), fits[at])
+      prove is_made_from(recipe, names)
       used = recipe.portions.map(portion => portion.ink)
       if closest.get(used) is some(kept) and kept.error <= fits[at].error { continue }
       closest[used] = Candidate { recipe, error: fits[at].error }
