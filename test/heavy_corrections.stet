@@ -1,50 +1,9 @@
-// Times corrections that have tonnes of room and five inks allowed, in the shop of
-// tests/shop.tests.
+// Times corrections that have tonnes of room and five inks allowed, from six or seven inks.
 import random
-import spotink {
-  Batch, Correction, Ink, InkReading, Kitchen, Portion, Reading, Recipe, SearchOptions, Target,
-  Weight,
-}
+import spotink { Batch, Correction, Reading, SearchOptions, Target }
+import ./support/shop { any_portions, batch_of, flat, kitchen_of, print_of }
 
-const sampled = [400, 420, 440, 460, 480, 500, 520, 540, 560, 580, 600, 620, 640, 660, 680, 700]
 const time_limit = 2s
-
-fn pigment(name: Str, peak: F64, width: F64, strength: F64, scattering: F64) -> Ink {
-  Ink {
-    name,
-    readings: sampled.map(wavelength => {
-      band = (-((F64(wavelength) - peak) / width).powi(2)).exp()
-      InkReading { wavelength, absorption: strength * (0.01 + band), scattering }
-    }),
-  }
-}
-
-fn flat(reflectance: F64) -> List<Reading> {
-  sampled.map(wavelength => Reading { wavelength, reflectance })
-}
-
-fn shop(has_white: Bool) -> Kitchen<16> {
-  var inks: List<Ink> = [
-    pigment("clear", 550, 50, 0, 0),
-    pigment("yellow", 430, 55, 3, 0.1),
-    pigment("magenta", 540, 50, 3, 0.05),
-    pigment("cyan", 640, 75, 4, 0.02),
-    pigment("black", 550, 900, 6, 0.05),
-    pigment("orange", 470, 70, 3, 0.3),
-  ]
-
-  if has_white { inks.push(pigment("white", 550, 50, 0, 10)) }
-  Kitchen(sampled, flat(0.85), inks)
-}
-
-fn print_of(portions: [(Int, Text)]) -> List<Reading> {
-  bands = shop(true).predict(Recipe(portions.map(((parts, ink)) => Portion { ink, parts }))).bands
-  List.filled_by(16, at => Reading { wavelength: sampled[at], reflectance: bands[at] })
-}
-
-fn batch_of(weights: [(Int, Text)]) -> Batch {
-  Batch(weights.map(((grams, ink)) => Weight { ink, grams }))
-}
 
 data Job {
   has_white: Bool = true,
@@ -58,7 +17,7 @@ data Failed { why: Text }
 
 // Other scripts share the cores, so a job that's too slow gets a second try.
 fn Job.correct_in_time(self) -> List<Correction> {
-  (kitchen, target) = (shop(@has_white), Target { swatch: @swatch })
+  (kitchen, target) = (kitchen_of(@has_white), Target { swatch: @swatch })
   for _ in 0..2 {
     start = Clock.monotonic()
     found = kitchen.correct(@batch, @drawdown, target, @room, 5, SearchOptions { count: 99 })
@@ -124,14 +83,6 @@ fn check_narrow_valleys() {
       fail Failed { why: "adding {added} to {ink} didn't come within {closest}" }
     }
   }
-}
-
-// One to four inks, from traces to large shares, and often on a base of clear.
-fn any_portions(edit rng: random.Rng, has_white: Bool) -> List<(Int, Text)> {
-  var names = shop(has_white).usable_inks()
-  rng.shuffle(edit names[rng.below(2)..])
-  others = names[1..1 + rng.below(4)].map(name => (1 + rng.below(rng.below(330) + 1), name))
-  [(1000 - others.sum(other => other.0), names[0])] + others
 }
 
 // A batch of a kilogram to five tonnes, with from a tonne of room to all that's allowed. The swatch
