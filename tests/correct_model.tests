@@ -5,7 +5,7 @@ import spotink {
   Batch, Correction, Illuminant, Ink, InkReading, Kitchen, Lab, Reading, SearchOptions, Spectrum,
   Target, Weight,
 }
-import ./shop { base_inks, flat, kitchen_of, pigment, recipe_of, sampled }
+import ./shop { base_inks, batch_of, flat, kitchen_of, pigment, recipe_of, sampled }
 
 // `held` has the batch's grams of each of the inks.
 data Job {
@@ -232,4 +232,19 @@ test "a batch that can be put right is, whatever its weight and the strength of 
     // The first may be 0.1 worse than the closest, if it's simpler.
     expect job.corrections()[0].error < 0.2
   }
+}
+
+const readme: [u8] = embed "../README.md"
+
+test "for a colour that's far out of reach, more room is no worse than README.md says it can be" {
+  inks = base_inks()
+  batch = batch_of([(960, "clear"), (40, "yellow"), (10, "cyan")])
+  drawdown = readings(printed(inks, [960, 40, 0, 10, 0, 0]))
+  magenta = Target { swatch: readings(printed(inks, [30, 260, 710, 0, 0, 0])) }
+  options = SearchOptions { inks: ["black", "cyan"] }
+  less = kitchen_of(inks).correct(batch, drawdown, magenta, 250, 4, options)[0]
+  more = kitchen_of(inks).correct(batch, drawdown, magenta, 300, 4, options)[0]
+  expect less.additions.map(added => "{added}") == ["174 g black", "38 g cyan"]
+  expect less.error.to_fixed(2) == "16.42" and more.error < 31.945
+  expect more.error - less.error <= 20.0 and readme.contains("allow for a miss of up to 20")
 }
