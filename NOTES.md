@@ -9,7 +9,7 @@ None.
 3. The error that I'm told is the error of the parts that I'll weigh out.
 4. A recipe with an ink that lacks a measurement is refused, and I'm told which ink and which wavelength. Good input is never refused.
 5. A predicted colour is the one that Kubelka-Munk theory and the CIE's tables give.
-6. I'm not given a visibly worse match than my inks can make within my minimum, apart from a search's rare misses with strong inks or with a colour that's out of reach. README.md has their measured limits. A correction is sought as carefully.
+6. I'm not given a visibly worse match than my inks can make within my minimum, apart from a search's rare misses with strong inks or with a colour that's out of reach. README.md has their measured limits. A correction is sought as carefully, and when it misses a colour that's far out of reach, more room can give a worse answer.
 7. A correction only adds. The resulting batch is exactly the old one plus the additions, which never exceed the room.
 8. A correction never has more inks than I allowed, or adds one that I didn't offer.
 9. Each error that I'm told of a correction belongs to the very grams, or filed parts, beside it.
