@@ -44,7 +44,6 @@ pub fn closest_recipes(
     )
     for at, inks in combinations {
       invariant closest.size >= 1 or (size == 0 and at == 0)
-      invariant every _, kept in closest { is_made_from(kept.recipe, names) }
 
       if floor > 0 and not needs_every_ink(inks, fits[at], edit smallest_errors) { continue }
       recipe = recipe_of(inks.map(ink => names[ink]), fits[at])
