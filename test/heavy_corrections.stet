@@ -15,10 +15,12 @@ data Job {
 
 data Failed { why: Text }
 
-// Other scripts share the cores, so a job that's too slow gets a second try.
+// The limit is for four free cores, and the other tests share them at first. So a job that's too
+// slow is tried again when they've had time to finish.
 fn Job.correct_in_time(self) -> List<Correction> {
   (kitchen, target) = (kitchen_of(@has_white), Target { swatch: @swatch })
-  for _ in 0..2 {
+  for pause in [0s, 0s, 90s] {
+    _ = Timer.sleep(pause)
     start = Clock.monotonic()
     found = kitchen.correct(@batch, @drawdown, target, @room, 5, SearchOptions { count: 99 })
     took = Clock.monotonic() - start
