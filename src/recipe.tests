@@ -33,6 +33,15 @@ test "a line of 0 parts doesn't count as repeating an ink" {
   expect lines([(600, "clear"), (200, "cyan"), (200, "cyan")]) fails :repeated_ink("cyan")
 }
 
+test "a refusal's message says what's wrong with the parts" {
+  (clear, cyan, message) = each(
+    (600, 399, "the parts add up to 999, and not 1000"),
+    (1001, -1, "clear has 1001 parts, and not 0 to 1000"),
+  )
+
+  expect lines([(clear, "clear"), (cyan, "cyan")]) fails BadRecipe(bad) and "{bad}" == message
+}
+
 type Ink = red | blue
 type Parts = Int where -1 <= it <= 5
 

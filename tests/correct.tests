@@ -49,6 +49,17 @@ test "an ink that's new to the batch is added, and can fill the room" {
   expect "{best.batch}" == "750 g clear + 340 g cyan + 410 g yellow"
 }
 
+test "additions go by the choices' order, the batch by its own, and its recipe by the library's" {
+  drawdown = kitchen().predict(recipe_of([(1000, "cyan")]))
+  green = kitchen().predict(recipe_of([(483, "clear"), (285, "yellow"), (232, "cyan")]))
+  (batch, wanted) = (batch_of([(232, "cyan")]), Target { swatch: readings(green.bands) })
+  options = SearchOptions { inks: ["yellow", "clear"] }
+  best = kitchen().correct(batch, readings(drawdown.bands), wanted, 768, 3, options)[0]
+  expect added(best) == "285 g yellow + 483 g clear" and best.error.to_fixed(2) == "0.00"
+  expect "{best.batch}" == "232 g cyan + 285 g yellow + 483 g clear"
+  expect "{best.to_file.recipe}" == "483 clear + 285 yellow + 232 cyan"
+}
+
 test "within the tolerance, the simplest correction comes first" {
   (tolerance, expected) = each((2.0, "208 g clear"), (4.0, ""), (F64.infinity(), ""))
   expect added(correct(green_batch(), dark, options: SearchOptions { tolerance })[0]) == expected
@@ -166,6 +177,17 @@ test "a gap or an unknown ink in the batch is refused, though that ink may not b
   weightless = green_batch([(0, "violet"), (0, "gold")])
   expect shop.correct(weightless, readings(dark), target(), 500, 4, options)
     == correct(green_batch(), dark)
+}
+
+test "a bad ink to choose from is named before a bad ink in the batch" {
+  (inks, message) = each<(List<Text>, Str)>(
+    (["clear", "silver"], "the ink silver isn't in the library"),
+    (["clear"], "the ink gold isn't in the library"),
+  )
+
+  batch = batch_of([(5, "gold"), (483, "clear"), (285, "yellow"), (232, "cyan")])
+  expect correct(batch, dark, 500, 4, SearchOptions { inks }) fails Refusal(refusal)
+    and "{refusal}" == message
 }
 
 test "a batch that's beyond its limits is refused" {

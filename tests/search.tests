@@ -1,4 +1,5 @@
 import spotink { Illuminant, Ink, InkReading, Kitchen, Reading, Refusal, SearchOptions, Target }
+import ./readme_shop
 import ./shop {
   base_inks, cream_kitchen, flat, kitchen_of, patchy_ink, pigment, print_of, recipe_of, sampled,
 }
@@ -120,6 +121,18 @@ test "a search that makes no sense is refused" {
   expect kitchen.search(Target { swatch: flat(30) }, 1) fails :out_of_range(:swatch, 400)
   expect kitchen_of([]).search(grey, 1) fails :no_inks
   expect kitchen.search(grey, 1, SearchOptions { inks: [] }) fails :no_inks
+}
+
+test "a refused search says what was wrong with it" {
+  (max_inks, options, message) = each(
+    (0, SearchOptions {}, "a recipe has to be allowed at least one ink"),
+    (3, SearchOptions { count: 0 }, "a search has to ask for at least one recipe"),
+    (3, SearchOptions { tolerance: -1 }, "the tolerance has to be 0 or more"),
+    (3, SearchOptions { inks: [] }, "there are no inks to choose from"),
+  )
+
+  (kitchen, target) = (readme_shop.kitchen(), readme_shop.target())
+  expect kitchen.search(target, max_inks, options) fails Refusal(refusal) and "{refusal}" == message
 }
 
 type MaxInks = Int where 1 <= it <= 4
