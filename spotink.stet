@@ -8,12 +8,13 @@ import ./src/correction
 import ./src/kitchen
 import ./src/light
 import ./src/measurements
+import ./src/options
 import ./src/recipe
 import ./src/spectrum
 import ./src/target
 
 pub type Kitchen<n> = kitchen.Kitchen<n>
-pub type SearchOptions = kitchen.SearchOptions
+pub type SearchOptions = options.SearchOptions
 
 pub type Reading = measurements.Reading
 pub type InkReading = measurements.InkReading
