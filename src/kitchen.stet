@@ -134,3 +134,15 @@ pub fn Kitchen.assess<n, E>(
 }
 
 pub fn no_cost(_recipe: Recipe) -> Int { 0 }
+
+// What a search and a correction both start from: the inks to choose from, the film of each, and
+// the target's booth.
+data Setup<n> { names: List<Text>, films: List<Film<n>>, booth: Booth<n> }
+
+fn Kitchen.set_up<n>(self, target: Target, max_inks: Int, options: SearchOptions) -> Setup<n>
+    fails Refusal {
+  names = options.inks else @ink_names()
+  options.check(max_inks, names)
+  films = @films_of(names)
+  Setup { names, films, booth: Booth(target, @wavelengths) }
+}

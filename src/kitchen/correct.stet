@@ -53,21 +53,10 @@ pub fn Kitchen.correct<n>(
       or refusal.is_true_of(:drawdown, drawdown, @wavelengths)
   }
 
-  names = options.inks else @ink_names()
-  options.check(max_inks, names)
-  films = @films_of(names)
-  booth = Booth(target, @wavelengths)
-
+  Setup { names, films, booth } = @set_up(target, max_inks, options)
   batch.check_limits(room, max_inks)
   film = @film_of_batch(batch)
-  measured = reflectance_of(:drawdown, drawdown, @wavelengths)
-  predicted = @predict_batch(batch)
-  test_print = Drawdown(booth, measured, predicted)
-  prove reflectance_of(:swatch, target.swatch, @wavelengths) returns swatch
-    and identical(test_print.booth.wanted_colours(), @colours_of(swatch, target))
-  prove every print: Spectrum<n> {
-    identical(test_print.expected(print), @expected(measured, predicted, print, target))
-  }
+  test_print = @drawdown_of(batch, drawdown, booth)
 
   batch_grams = F64(batch.total_grams())
   candidates = closest_additions(batch, names, room, max_inks, (inks, grams) => {
@@ -79,16 +68,31 @@ pub fn Kitchen.correct<n>(
   })
 
   // Each is judged afresh from its whole grams, so no number from the search is reported.
-  var corrections = List<Correction>()
-  for additions in candidates {
-    invariant every found in corrections { @is_true_correction(found, batch, drawdown, target) }
+  corrections =
+    candidates.map(additions => @correction_of(batch, additions, test_print, options.minimum))
+  shortlist(corrections, options.count, options.tolerance)
+}
 
-    corrected = @correction_of(batch, additions, test_print, options.minimum)
-    prove @is_true_correction(corrected, batch, drawdown, target)
-    corrections.push(corrected)
+// Puts a batch's test print in the booth, beside its prediction.
+fn Kitchen.drawdown_of<n>(self, batch: Batch, readings: [Reading], booth: Booth<n>) -> Drawdown<n>
+    fails Refusal {
+  claim succeeds
+    == (is_well_measured(readings, @wavelengths)
+      and batch.weights.all(weight => @can_use(weight.ink)))
+
+  // Whatever is judged by the result has true numbers.
+  claim if succeeds {
+    every target: Target {
+      every found: Correction {
+        if @is_booth_for(booth, target) and @is_judged_by(result, found) {
+          @is_true_correction(found, batch, readings, target)
+        }
+      }
+    }
   }
 
-  shortlist(corrections, options.count, options.tolerance)
+  measured = reflectance_of(:drawdown, readings, @wavelengths)
+  Drawdown(booth, measured, @predict_batch(batch))
 }
 
 fn Kitchen.correction_of<n>(

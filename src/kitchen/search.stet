@@ -58,11 +58,7 @@ pub fn Kitchen.search<n, E>(
     @is_reason_against_search(refusal, target, max_inks, options)
   }
 
-  names = options.inks else @ink_names()
-  options.check(max_inks, names)
-  films = @films_of(names)
-  booth = Booth(target, @wavelengths)
-
+  Setup { names, films, booth } = @set_up(target, max_inks, options)
   recipes = closest_recipes(names, max_inks, options.minimum, (inks, amounts) => {
     var mixture = Film<n>.clear()
     for at, ink in inks { mixture.mix_in(films[ink], amounts[at]) }

@@ -31,12 +31,12 @@ spec fn Kitchen.is_true_correction<n>(
     and @predict_batch(found.batch) returns new_print
     and @predict(filed.recipe) returns filed_print
     and are_true_numbers(
-      (found.colour, found.error, found.second_error, found.drift),
+      numbers_of_batch(found),
       @colours_of(swatch, target),
       @expected(measured, old_print, new_print, target),
     )
     and are_true_numbers(
-      (filed.colour, filed.error, filed.second_error, filed.drift),
+      numbers_of_recipe(filed),
       @colours_of(swatch, target),
       @expected(measured, old_print, filed_print, target),
     )
@@ -57,28 +57,48 @@ spec fn Kitchen.expected<n>(
   @colours_of(drawdown, target) + (@colours_of(after, target) - @colours_of(before, target))
 }
 
-// The numbers are a colour, an error, a second error and a drift.
-spec fn are_true_numbers(numbers: (Lab, F64, F64, F64), wanted: Colours, got: Colours) -> Bool {
-  opaque
-
-  identical(numbers.0, got.first)
-    and identical(numbers.1, wanted.first.difference(got.first))
-    and identical(numbers.2, wanted.second.difference(got.second))
-    and identical(numbers.3, wanted.second.difference(got.second - (got.first - wanted.first)))
+// Says whether a booth is the one that's made from this target.
+spec fn Kitchen.is_booth_for<n>(self, booth: Booth<n>, target: Target) -> Bool {
+  Booth(target, @wavelengths) returns made and identical(booth, made)
 }
 
+// This is a step towards `is_true_correction`, which callers rely on. That one goes back to their
+// readings, so that it would catch a slip in making the Drawdown. This one takes the Drawdown as
+// given, since `correction_of` has nothing else, and `drawdown_of` claims that it implies the
+// other.
 spec fn Kitchen.is_judged_by<n>(self, test_print: Drawdown<n>, found: Correction) -> Bool {
   filed = found.to_file
   @predict_batch(found.batch) returns new_print
     and @predict(filed.recipe) returns filed_print
     and are_true_numbers(
-      (found.colour, found.error, found.second_error, found.drift),
+      numbers_of_batch(found),
       test_print.booth.wanted_colours(),
       test_print.expected(new_print),
     )
     and are_true_numbers(
-      (filed.colour, filed.error, filed.second_error, filed.drift),
+      numbers_of_recipe(filed),
       test_print.booth.wanted_colours(),
       test_print.expected(filed_print),
     )
+}
+
+// What a correction reports of its batch, and again of its recipe to file.
+spec data Numbers { colour: Lab, error: F64, second_error: F64, drift: F64 }
+
+spec fn numbers_of_batch(found: Correction) -> Numbers {
+  Correction { colour, error, second_error, drift, .. } = found
+  Numbers { colour, error, second_error, drift }
+}
+
+spec fn numbers_of_recipe(filed: Match) -> Numbers {
+  Match { colour, error, second_error, drift, .. } = filed
+  Numbers { colour, error, second_error, drift }
+}
+
+// Says whether these are the numbers of a print that has the colours `got`.
+spec fn are_true_numbers(numbers: Numbers, wanted: Colours, got: Colours) -> Bool {
+  identical(numbers.colour, got.first)
+    and identical(numbers.error, wanted.first.difference(got.first))
+    and identical(numbers.second_error, wanted.second.difference(got.second))
+    and identical(numbers.drift, wanted.second.difference(got.second - (got.first - wanted.first)))
 }
