@@ -212,6 +212,6 @@ fn Dose.consider(edit self, grams: [Int], miss_of: fn([F64]) -> Offset) {
 }
 
 // Says whether this dose is closer, or else as close and lighter.
-pub fn Dose.is_better_than(self, other: Dose) -> Bool {
+fn Dose.is_better_than(self, other: Dose) -> Bool {
   (@error, @grams.sum()) < (other.error, other.grams.sum())
 }

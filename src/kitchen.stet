@@ -4,8 +4,8 @@
 part kitchen/search, kitchen/correct, kitchen/true_numbers, kitchen/true_refusals
 
 import ./batch { Batch, Weight, parts_of }
+import ./closest { closest_additions, closest_recipes, is_allowed }
 import ./colour { Lab }
-import ./combinations { closest_additions, closest_recipes, is_allowed }
 import ./correction { Correction, Drawdown, shortlist }
 import ./film { Film }
 import ./light { Illuminant, Light }

@@ -68,8 +68,11 @@ pub fn Kitchen.correct<n>(
   })
 
   // Each is judged afresh from its whole grams, so no number from the search is reported.
-  corrections =
-    candidates.map(additions => @correction_of(batch, additions, test_print, options.minimum))
+  var corrections = List<Correction>()
+  for additions in candidates {
+    corrections.push(@correction_of(batch, additions, test_print, options.minimum))
+  }
+
   shortlist(corrections, options.count, options.tolerance)
 }
 
