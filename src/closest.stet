@@ -2,9 +2,10 @@
 
 import parallel
 import ./batch { Batch, Weight }
-import ./colour { Offset, to_six_places }
+import ./colour { Offset }
 import ./combinations { Candidate, best_of_each_set, combinations_of }
 import ./dosing { Pot, best_dose }
+import ./needless { thinned_out }
 import ./recipe { Portion, Recipe, total_parts }
 import ./rounding { best_fit }
 
@@ -35,45 +36,6 @@ pub fn closest_recipes(
 
   closest = if floor > 0 { thinned_out(fits) } else { best_of_each_set(fits) }
   closest.map(fit => recipe_of(fit.inks.map(ink => names[ink]), fit.amounts))
-}
-
-// Leaves out each fit that's no closer than one with only some of its inks, which saves a search
-// from judging it. The smaller sets have to come first.
-fn thinned_out(take fits: List<Candidate>) -> List<Candidate> {
-  claim if (old fits).size >= 1 { result.size >= 1 }
-  claim every fit in result {
-    any given in old fits { identical(fit, given) }
-  }
-
-  // For each set so far, this has the smallest error with all or some of its inks.
-  var smallest_errors = Map<List<Int>, F64>(), kept = List<Candidate>()
-  for at, fit in take fits {
-    invariant if at == 0 { smallest_errors.size == 0 } else { kept.size >= 1 }
-
-    error = to_six_places(fit.error)
-    if smallest_without_one(fit.inks, smallest_errors) is some(rival) and rival <= error {
-      smallest_errors.put(fit.inks, rival)
-    } else {
-      smallest_errors.put(fit.inks, error)
-      kept.push(fit)
-    }
-  }
-
-  kept
-}
-
-// Returns the smallest of the errors of the sets that have all but one of these inks.
-fn smallest_without_one(inks: [Int], errors: Map<List<Int>, F64>) -> F64? {
-  claim if errors.size == 0 { result is none }
-
-  var fewer = copy inks, smallest: F64? = none
-  for at, ink in inks {
-    fewer.remove(at)
-    if errors.get(fewer) is some(error) { smallest = min(error, smallest else error) }
-    fewer.insert(at, ink)
-  }
-
-  smallest
 }
 
 pub spec fn is_made_from(recipe: Recipe, names: [Text]) -> Bool {

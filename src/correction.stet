@@ -1,7 +1,7 @@
 // What to add to a batch, and how that's judged from the batch's drawdown.
 
 import ./batch { Batch, Weight }
-import ./colour { Lab, Offset, to_six_places }
+import ./colour { Lab, Offset }
 import ./recipe { Recipe }
 import ./spectrum { Spectrum }
 import ./target { Booth, Colours, Match }
@@ -68,45 +68,4 @@ pub fn Drawdown.judge<n>(
     drift: errors.drift,
     to_file,
   }
-}
-
-// Errors that are within this of the smallest tie with it.
-const tie_margin = 0.1
-
-// Returns the best corrections in order, leaving out any that does no better than a simpler one.
-// Each candidate has to add a different set of inks.
-pub fn shortlist(
-  take candidates: List<Correction>,
-  count: Int,
-  tolerance: F64,
-) -> List<Correction> {
-  claim if count >= 1 { 1 <= result.size <= count }
-  claim every found in result {
-    any candidate in old candidates { identical(found, candidate) }
-  }
-
-  smallest = candidates.map(found => found.error).min() else panic("adding nothing is a candidate")
-  tied_up_to = max(tolerance, to_six_places(smallest + tie_margin))
-  candidates.sort_by(found => rank(found, tied_up_to))
-
-  // Whatever makes a correction needless ranks ahead of it. If that was left out too, then
-  // something that was kept makes them both needless.
-  var kept = List<Correction>()
-  for found in take candidates {
-    if kept.size >= count { break }
-    if not kept.any(simpler => simpler.makes_needless(found)) { kept.push(found) }
-  }
-
-  kept
-}
-
-fn rank(found: Correction, tied_up_to: F64) -> (F64, Int, Int, F64) {
-  grams = found.additions.sum(added => added.grams)
-  (max(found.error, tied_up_to), found.additions.size, grams, found.error)
-}
-
-// Says whether this correction is as close as the other, and adds no ink that the other doesn't.
-fn Correction.makes_needless(self, other: Correction) -> Bool {
-  @error <= other.error
-    and @additions.all(added => other.additions.any(theirs => theirs.ink == added.ink))
 }

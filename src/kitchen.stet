@@ -6,16 +6,17 @@ part kitchen/search, kitchen/correct, kitchen/true_numbers, kitchen/true_refusal
 import ./batch { Batch, Weight, parts_of }
 import ./closest { closest_additions, closest_recipes, is_allowed }
 import ./colour { Lab }
-import ./correction { Correction, Drawdown, shortlist }
+import ./correction { Correction, Drawdown }
 import ./film { Film }
 import ./light { Illuminant, Light }
 import ./measurements {
   Ink, Reading, Refusal, are_distinct, check_no_repeats, check_wavelengths, is_sampling,
   is_well_measured, reflectance_of,
 }
-import ./needless { without_needless }
+import ./needless { without_needless_matches }
 import ./options { SearchOptions }
 import ./recipe { Recipe, total_parts }
+import ./shortlist { shortlist }
 import ./spectrum { Spectrum }
 import ./target { Booth, Colours, Match, Target }
 

@@ -67,8 +67,8 @@ pub fn Kitchen.search<n, E>(
 
   // Each recipe is judged afresh from its whole parts, so no number from the search is reported.
   judged = recipes.map(recipe => booth.judge(recipe, booth.colours_of(@predict(recipe)), 0))
-  var matches =
-    without_needless(judged, names).map(found => Match { ..found, price: cost(found.recipe) })
+  needed = without_needless_matches(judged, names)
+  var matches = needed.map(found => Match { ..found, price: cost(found.recipe) })
   matches.sort_by(found => rank(found, options.tolerance))
   matches.truncate(options.count)
   matches

@@ -1,4 +1,7 @@
-import ./recipe { Portion }
+import ./batch { Batch, Weight }
+import ./colour { Lab }
+import ./recipe { Portion, Recipe }
+import ./target { Match }
 
 // Each letter of `inks` is an ink, of which `grams` are added.
 fn adding(inks: Str, grams: Int, error: F64) -> Correction {
