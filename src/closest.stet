@@ -5,6 +5,7 @@ import ./batch { Batch, Weight }
 import ./colour { Offset }
 import ./combinations { Candidate, best_of_each_set, combinations_of }
 import ./dosing { Pot, best_dose }
+import ./floor { floor_for }
 import ./needless { thinned_out }
 import ./recipe { Portion, Recipe, total_parts }
 import ./rounding { best_fit }
@@ -25,16 +26,15 @@ pub fn closest_recipes(
   claim every recipe in result { recipe.meets(minimum) }
   claim if max_inks >= 1 and names.size >= 1 { result.size >= 1 }
 
-  // Above a minimum of 1, there's a gap between 0 and the minimum that a descent can't cross. So a
-  // fit keeps all of its inks, and most fits are no closer than a smaller combination's.
-  floor = if minimum == 1 { 0 } else { minimum }
+  floor = floor_for(minimum)
   combinations = combinations_of(names.size, min(max_inks, total_parts / minimum), _ => true)
   fits = parallel.map(combinations, inks => {
     fit = best_fit(inks.size, floor, amounts => miss_of(inks, amounts))
     Candidate { inks, amounts: fit.parts, error: fit.error }
   })
 
-  closest = if floor > 0 { thinned_out(fits) } else { best_of_each_set(fits) }
+  // If every fit keeps all of its inks, each set has just one, and most of those are needless.
+  closest = if floor.keeps_every_ink() { thinned_out(fits) } else { best_of_each_set(fits) }
   closest.map(fit => recipe_of(fit.inks.map(ink => names[ink]), fit.amounts))
 }
 

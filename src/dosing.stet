@@ -3,7 +3,7 @@
 import ./colour { Offset }
 import ./descent { Blend, descend }
 import ./recipe { total_parts }
-import ./rounding { starts }
+import ./starts { starts }
 
 // A batch's weight, how much of that is each of the inks to add, and the most that may be added.
 pub data Pot { grams: Int, held: List<Int>, room: Int }

@@ -2,75 +2,36 @@
 
 import ./colour { Offset }
 import ./descent { Blend, descend }
+import ./floor { Floor }
 import ./recipe { total_parts }
+import ./starts { starts }
 
 // Whole parts for each ink, some of which may be 0, and the error of exactly those parts.
 pub type Fit { pub readonly parts: List<Int>, pub readonly error: F64 }
   claim @parts.all(part => part >= 0) and @parts.sum() == 1000
 
-// Each ink gets at least `floor` parts. `miss_of` takes an amount for each, in parts per thousand.
-pub fn best_fit(ink_count: Int, floor: Int, miss_of: fn([F64]) -> Offset) -> Fit {
-  require ink_count >= 1, floor >= 0, ink_count * floor <= total_parts
+// Each ink gets at least the floor. `miss_of` takes an amount for each, in parts per thousand.
+pub fn best_fit(ink_count: Int, floor: Floor, miss_of: fn([F64]) -> Offset) -> Fit {
+  require ink_count >= 1, ink_count * floor.parts <= total_parts
 
-  claim result.parts.size == ink_count and result.parts.all(part => part >= floor)
+  claim result.parts.size == ink_count and result.parts.all(part => part >= floor.parts)
 
-  least = List.filled(ink_count, floor)
+  least = List.filled(ink_count, floor.parts)
   var best = topped_up(least, 0, miss_of)
   if ink_count == 2 {
     // Pairs are few, and a descent along a line can't go around a hill, so every split is tried.
-    for extra in 0..total_parts - 2 * floor {
-      best.keep_better(topped_up([floor + extra, floor], 1, miss_of))
+    for extra in 0..total_parts - 2 * floor.parts {
+      best.keep_better(topped_up([floor.parts + extra, floor.parts], 1, miss_of))
     }
   } else if ink_count > 2 {
     inks = List.filled_by(ink_count, ink => ink)
     for start in starts(ink_count, miss_of, floor) {
-      blend = descend(start, inks, extras => miss_above(floor, extras, miss_of))
+      blend = descend(start, inks, extras => floor.miss_with(extras, miss_of))
       round(blend, inks, least, floor, miss_of, edit best)
     }
   }
 
   best
-}
-
-// The descent keeps its amounts at 0 or more, so it's given what each ink has above the floor.
-fn miss_above(floor: Int, extras: [F64], miss_of: fn([F64]) -> Offset) -> Offset {
-  if floor == 0 { miss_of(extras) } else { miss_of(extras.map(extra => F64(floor) + extra)) }
-}
-
-// The error can have several minima, and a blend of strong inks can be so dark that no change to it
-// shows. So the descent starts from an even blend, and from a light tint of each ink with the rest.
-// A start has what each ink gets above the floor.
-pub fn starts(ink_count: Int, miss_of: fn([F64]) -> Offset, floor: Int = 0) -> List<List<F64>> {
-  spare = F64(total_parts - floor * ink_count)
-  var blends: List<List<F64>> = [List.filled(ink_count, spare / F64(ink_count))]
-  for base in 0..ink_count {
-    tint = tinted(base, ink_count, tint_parts / F64(ink_count - 1), spare)
-    blends.push(tint)
-
-    // With very strong inks, even that tint may be too dark. No recipe that has all of these inks
-    // is a lighter tint than the floor or one part of each, however strong they are.
-    alone = tinted(base, ink_count, 0.0, F64(total_parts))
-    shift = miss_above(floor, tint, miss_of) - miss_of(alone)
-    if shift.length() > max_light_shift {
-      blends.push(tinted(base, ink_count, if floor == 0 { 1.0 } else { 0.0 }, spare))
-    }
-  }
-
-  blends
-}
-
-// The parts that the other inks have between them in a tint.
-const tint_parts = 30.0
-
-// A tint counts as light while it's within this colour difference of its base.
-const max_light_shift = 5.0
-
-// Gives each of the other inks the same parts per thousand of the total, and the base what's left.
-fn tinted(base: Int, ink_count: Int, parts: F64, total: F64) -> List<F64> {
-  amount = parts * (total / F64(total_parts))
-  var amounts = List.filled(ink_count, amount)
-  amounts[base] = total - amount * F64(ink_count - 1)
-  amounts
 }
 
 // Rounds one free ink down and up, lets the others make up for it, and goes on to the next. It
@@ -81,14 +42,14 @@ fn round(
   blend: Blend,
   free: [Int],
   settled: [Int],
-  floor: Int,
+  floor: Floor,
   miss_of: fn([F64]) -> Offset,
   edit best: Fit,
 ) {
-  proved require floor >= 0, settled.all(part => part >= floor), settled.sum() <= 1000
-  proved require best.parts.size == settled.size, best.parts.all(part => part >= floor)
+  proved require settled.all(part => part >= floor.parts), settled.sum() <= 1000
+  proved require best.parts.size == settled.size, best.parts.all(part => part >= floor.parts)
 
-  claim best.parts.size == settled.size and best.parts.all(part => part >= floor)
+  claim best.parts.size == settled.size and best.parts.all(part => part >= floor.parts)
 
   decreases free.size
 
@@ -105,7 +66,7 @@ fn round(
   // An ink that's held at the floor is often strong, and a few parts more of it may let the others
   // come nearer to whole parts. So it's raised for as long as they can make up for that. Only the
   // last few inks are, since the tries multiply with each one.
-  is_held = floor > 0 and blend.amounts[ink] == 0.0 and free.size <= max_raised_inks
+  is_held = blend.amounts[ink] == 0.0 and free.size <= floor.max_raised_inks
   tries = if is_held {
     List.filled_by(held_reach, extra => extra)
   } else {
@@ -122,7 +83,7 @@ fn round(
     // Rounding up can take more than the filler has, when the free inks are down to traces.
     if amounts[filler] < 0.0 { continue }
 
-    made_up = descend(amounts, others, extras => miss_above(floor, extras, miss_of))
+    made_up = descend(amounts, others, extras => floor.miss_with(extras, miss_of))
     if is_held and made_up.error() >= best.error { break }
 
     // allow(deep-input): there's one level for each ink, and a search that gets to k inks has already
@@ -131,9 +92,8 @@ fn round(
   }
 }
 
-// How many whole amounts are tried of an ink that's held at the floor, and for how many inks.
+// How many whole amounts are tried of an ink that's held at the floor.
 const held_reach = 5
-const max_raised_inks = 4
 
 // Returns the whole numbers on either side, the nearer first.
 fn neighbours(amount: F64) -> List<Int> {
