@@ -27,7 +27,7 @@ pub fn best_dose(pot: Pot, miss_of: fn([F64]) -> Offset) -> Dose {
     stage = Stage { pot, settled: nothing, free: inks, reach: reach_for(inks.size) }
     for start in starts(inks.size + 1, amounts => miss_of(stage.grams_of(amounts))) {
       blend = stage.descend_from(start, miss_of)
-      if not best.is_beyond(blend) { round(stage, blend, miss_of, edit best) }
+      if not best.is_beyond(blend) { round_grams(stage, blend, miss_of, edit best) }
     }
 
     lighten(stage, miss_of, edit best)
@@ -89,7 +89,7 @@ fn Stage.descend_from(self, start: [F64], miss_of: fn([F64]) -> Offset) -> Blend
 // A gram can be a large share of a small batch, and more of every ink can give the same mixture in
 // finer steps. So this doesn't stop at the two nearest weights, but goes on outward from them for
 // as long as the others can make up for it.
-fn round(stage: Stage, blend: Blend, miss_of: fn([F64]) -> Offset, edit best: Dose) {
+fn round_grams(stage: Stage, blend: Blend, miss_of: fn([F64]) -> Offset, edit best: Dose) {
   claim best.room == old best.room and best.grams.size == old best.grams.size
 
   decreases stage.free.size
@@ -116,7 +116,7 @@ fn round(stage: Stage, blend: Blend, miss_of: fn([F64]) -> Offset, edit best: Do
 
       // allow(deep-input): there's one level for each ink, and a correction that gets to k inks has
       // already tried 2^k combinations.
-      round(next, made_up, miss_of, edit best)
+      round_grams(next, made_up, miss_of, edit best)
     }
   }
 }
@@ -183,7 +183,7 @@ fn leap(take stage: Stage, from: [Int], miss_of: fn([F64]) -> Offset, edit best:
 // Looks for a better dose near these grams, within the stage's room.
 fn refit(stage: Stage, grams: [F64], miss_of: fn([F64]) -> Offset, edit best: Dose) {
   blend = stage.descend_from(stage.amounts_of(grams), miss_of)
-  if not best.is_beyond(blend) { round(stage, blend, miss_of, edit best) }
+  if not best.is_beyond(blend) { round_grams(stage, blend, miss_of, edit best) }
 }
 
 // Returns the lightest dose that gives exactly the same mixture. That can only be another dose if

@@ -16,8 +16,7 @@ pub fn best_fit(ink_count: Int, floor: Floor, miss_of: fn([F64]) -> Offset) -> F
 
   claim result.parts.size == ink_count and result.parts.all(part => part >= floor.parts)
 
-  least = List.filled(ink_count, floor.parts)
-  var best = topped_up(least, 0, miss_of)
+  var best = topped_up(List.filled(ink_count, floor.parts), 0, miss_of)
   if ink_count == 2 {
     // Pairs are few, and a descent along a line can't go around a hill, so every split is tried.
     for extra in 0..total_parts - 2 * floor.parts {
@@ -27,73 +26,112 @@ pub fn best_fit(ink_count: Int, floor: Floor, miss_of: fn([F64]) -> Offset) -> F
     inks = List.filled_by(ink_count, ink => ink)
     for start in starts(ink_count, miss_of, floor) {
       blend = descend(start, inks, extras => floor.miss_with(extras, miss_of))
-      round(blend, inks, least, floor, miss_of, edit best)
+      draft = Draft { floor, settled: List.filled(ink_count, floor.parts), blend }
+      round_parts(draft, inks, miss_of, edit best)
     }
   }
 
   best
 }
 
-// Rounds one free ink down and up, lets the others make up for it, and goes on to the next. It
-// takes the smallest amount first, since one part more or less of that tends to show most.
-// `settled` has the parts of the inks that are no longer free, and the floor for those that are.
-// The blend's amounts are on top of the floor.
-fn round(
-  blend: Blend,
-  free: [Int],
-  settled: [Int],
-  floor: Floor,
-  miss_of: fn([F64]) -> Offset,
-  edit best: Fit,
-) {
-  proved require settled.all(part => part >= floor.parts), settled.sum() <= 1000
-  proved require best.parts.size == settled.size, best.parts.all(part => part >= floor.parts)
+// A fit that's partly rounded. `settled` has the whole parts of the inks that have been, and the
+// floor for those that are still free. The blend's amounts are extras, on top of the floor.
+type Draft { floor: Floor, settled: List<Int>, blend: Blend }
+  claim @settled.all(part => part >= @floor.parts) and @settled.sum() <= 1000
 
-  claim best.parts.size == settled.size and best.parts.all(part => part >= floor.parts)
+// The ink to settle next, the others that are still free, and the one of those that has most.
+data Turn { ink: Int, others: List<Int>, filler: Int }
 
-  decreases free.size
+// Says whether a fit has parts for each of the draft's inks, and none below the floor.
+spec fn Draft.allows(self, fit: Fit) -> Bool {
+  fit.parts.size == @settled.size and fit.parts.all(part => part >= @floor.parts)
+}
+
+// Settles one free ink in a few ways, and for each goes on to the next ink. It takes the smallest
+// amount first, since one part more or less of that tends to show most.
+fn round_parts(draft: Draft, free: [Int], miss_of: fn([F64]) -> Offset, edit best: Fit) {
+  proved require draft.allows(best)
+
+  claim draft.allows(best)
+
+  decreases (free.size, 0)
 
   // Whole parts won't do better than the unrounded blend that they come from.
-  if blend.error() >= best.error { return }
-  place = free.find_min_by(each => blend.amounts[each]) else panic("there's a free ink")
+  if draft.blend.error() >= best.error { return }
+  extras = draft.blend.amounts
+  place = free.find_min_by(each => extras[each]) else panic("there's a free ink")
   ink = free[place]
   others = free[..place] + free[place + 1..]
-  filler = others.max_by(other => blend.amounts[other]) else {
-    best.keep_better(topped_up(settled, ink, miss_of))
+  filler = others.max_by(other => extras[other]) else {
+    best.keep_better(topped_up(draft.settled, ink, miss_of))
     return
   }
 
-  // An ink that's held at the floor is often strong, and a few parts more of it may let the others
-  // come nearer to whole parts. So it's raised for as long as they can make up for that. Only the
-  // last few inks are, since the tries multiply with each one.
-  is_held = blend.amounts[ink] == 0.0 and free.size <= floor.max_raised_inks
-  tries = if is_held {
-    List.filled_by(held_reach, extra => extra)
+  turn = Turn { ink, others, filler }
+  if extras[ink] == 0.0 and free.size <= draft.floor.max_raised_inks {
+    raise_off_floor(draft, turn, miss_of, edit best)
   } else {
-    neighbours(blend.amounts[ink])
-  }
-
-  for rounded in tries {
-    if rounded > total_parts - settled.sum() { continue }
-    var amounts = copy blend.amounts, parts = copy settled
-    parts[ink] += rounded
-    amounts[ink] = F64(rounded)
-    amounts[filler] += blend.amounts[ink] - F64(rounded)
-
-    // Rounding up can take more than the filler has, when the free inks are down to traces.
-    if amounts[filler] < 0.0 { continue }
-
-    made_up = descend(amounts, others, extras => floor.miss_with(extras, miss_of))
-    if is_held and made_up.error() >= best.error { break }
-
-    // allow(deep-input): there's one level for each ink, and a search that gets to k inks has already
-    // tried 2^k combinations.
-    round(made_up, others, parts, floor, miss_of, edit best)
+    round_both_ways(draft, turn, miss_of, edit best)
   }
 }
 
-// How many whole amounts are tried of an ink that's held at the floor.
-const held_reach = 5
+fn round_both_ways(draft: Draft, turn: Turn, miss_of: fn([F64]) -> Offset, edit best: Fit) {
+  proved require draft.allows(best)
+
+  claim draft.allows(best)
+
+  decreases (turn.others.size, 1)
+
+  for extra in neighbours(draft.blend.amounts[turn.ink]) {
+    next = draft.settle(turn, extra, miss_of) else continue
+
+    // allow(deep-input): there's one level for each ink, and a search that gets to k inks has already
+    // tried 2^k combinations.
+    round_parts(next, turn.others, miss_of, edit best)
+  }
+}
+
+// An ink that's held at the floor is often strong, and a few parts more of it may let the others
+// come nearer to whole parts. So it's raised for as long as they can make up for that. Only the
+// last few inks are, since the tries multiply with each one.
+fn raise_off_floor(draft: Draft, turn: Turn, miss_of: fn([F64]) -> Offset, edit best: Fit) {
+  proved require draft.allows(best)
+
+  claim draft.allows(best)
+
+  decreases (turn.others.size, 1)
+
+  for extra in 0..=max_raise {
+    next = draft.settle(turn, extra, miss_of) else continue
+    if next.blend.error() >= best.error { break }
+    round_parts(next, turn.others, miss_of, edit best)
+  }
+}
+
+// The most parts by which an ink is raised off the floor.
+const max_raise = 4
+
+// Gives an ink this whole extra, and lets the others make up for it. Returns none if they can't
+// spare that much.
+fn Draft.settle(self, turn: Turn, extra: Int, miss_of: fn([F64]) -> Offset) -> Draft? {
+  proved require extra >= 0
+
+  claim if result is some(next) {
+    identical(next.floor, @floor) and next.settled.size == @settled.size
+  }
+
+  if extra > total_parts - @settled.sum() { return none }
+  var start = copy @blend.amounts, settled = copy @settled
+  settled[turn.ink] += extra
+  start[turn.ink] = F64(extra)
+  start[turn.filler] += @blend.amounts[turn.ink] - F64(extra)
+
+  // Rounding up can take more than the filler has, when the free inks are down to traces.
+  if start[turn.filler] < 0.0 { return none }
+
+  blend = descend(start, turn.others, extras => @floor.miss_with(extras, miss_of))
+  Draft { floor: @floor, settled, blend }
+}
 
 // Returns the whole numbers on either side, the nearer first.
 fn neighbours(amount: F64) -> List<Int> {
