@@ -8,7 +8,9 @@ import ../src/colour { Lab }
 import ../src/film { Film }
 import ../src/light { Light }
 import ../src/spectrum { Spectrum }
-import ../test/support/shop { any_portions, batch_of, flat, kitchen_of, print_of, sampled }
+import ../test/support/shop {
+  any_portions, batch_of, flat, print_of, recipe_of, sampled, shop_kitchen,
+}
 
 const trials = 100_000
 const limit = 20.0
@@ -74,7 +76,7 @@ fn spectrum_of(values: [F64]) -> Spectrum<16> {
 }
 
 fn film_of(name: Str) -> Film<16> {
-  kitchen = kitchen_of(true)
+  kitchen = shop_kitchen()
   ink = kitchen.inks.first_where(each => each.name == name) else panic("the shop has it")
   Film {
     absorption: spectrum_of(ink.readings.map(reading => reading.absorption)),
@@ -84,7 +86,7 @@ fn film_of(name: Str) -> Film<16> {
 
 // Clear with up to 100 parts each of two other inks.
 fn any_tint(edit rng: random.Rng) -> List<(Int, Text)> {
-  var colours = copy kitchen_of(false).usable_inks()[1..]
+  var colours = copy shop_kitchen(has_white: false).usable_inks()[1..]
   rng.shuffle(edit colours)
   (first, second) = (rng.below(101), rng.below(31))
   [(1000 - first - second, "clear"), (first, colours[0]), (second, colours[1])]
@@ -103,16 +105,16 @@ fn any_vivid(edit rng: random.Rng) -> List<(Int, Text)> {
 fn trial(seed: Int, is_hard: Bool) -> Outcome {
   var rng = random.new(u64(seed))
   has_white = rng.below(2) == 0
-  kitchen = kitchen_of(has_white)
+  kitchen = shop_kitchen(has_white)
   total = 200 + rng.below(1801)
   portions = if is_hard { any_tint(edit rng) } else { any_portions(edit rng, has_white) }
   batch = batch_of(portions.map(((parts, ink)) => (parts * total / 1000, ink)))
   swatch = if is_hard {
-    print_of(any_vivid(edit rng))
+    print_of(kitchen, recipe_of(any_vivid(edit rng)))
   } else if rng.below(8) == 0 {
     flat(rng.float())
   } else {
-    print_of(any_portions(edit rng, has_white))
+    print_of(kitchen, recipe_of(any_portions(edit rng, has_white)))
   }
 
   var inks = kitchen.usable_inks()
@@ -176,10 +178,10 @@ fn report(title: Str, outcomes: [Outcome]) -> Bool {
 
 fn main() -> u8 {
   batch = batch_of([(960, "clear"), (40, "yellow"), (10, "cyan")])
-  magenta = print_of([(260, "yellow"), (710, "magenta"), (30, "clear")])
+  magenta = print_of(shop_kitchen(), recipe_of([(260, "yellow"), (710, "magenta"), (30, "clear")]))
   kept = [
     report("README.md's example", [
-      outcome_of(kitchen_of(false), batch, magenta, ["black", "cyan"], 300),
+      outcome_of(shop_kitchen(has_white: false), batch, magenta, ["black", "cyan"], 300),
     ]),
     report("Any batch and swatch", parallel.filled_by(trials, seed => trial(seed, is_hard: false))),
     report(

@@ -1,6 +1,4 @@
-fn batch_of(weights: [(Int, Str)]) -> Batch {
-  Batch(weights.map(((grams, ink)) => Weight { ink, grams }))
-}
+import ../test/support/shop { batch_of }
 
 test "a batch keeps its inks in order, apart from those that weigh nothing" {
   batch = batch_of([(7, "red"), (0, "green"), (2500, "blue"), (0, "red")])
@@ -21,7 +19,7 @@ test "a batch may weigh 10,000,000 g, and no more" {
 
 const library: List<Text> = ["clear", "yellow", "cyan", "black", "white"]
 
-fn filed(weights: [(Int, Str)], minimum: Int = 1) -> Text {
+fn filed(weights: [(Int, Text)], minimum: Int = 1) -> Text {
   "{batch_of(weights).to_recipe(library, minimum)}"
 }
 
@@ -97,7 +95,7 @@ test "the lightest inks are left out if there's no room to raise them" {
 }
 
 test "if every ink is short, those that stay make up the whole" {
-  thirds = [(1, "cyan"), (1, "yellow"), (1, "clear")]
+  thirds: List<(Int, Text)> = [(1, "cyan"), (1, "yellow"), (1, "clear")]
   expect filed(thirds, 400) == "500 clear + 500 yellow"
   expect filed(thirds, 1000) == "1000 clear"
   expect filed([(390, "clear"), (210, "yellow"), (200, "cyan"), (200, "black")], 400)

@@ -1,7 +1,7 @@
 // Times corrections that have tonnes of room and five inks allowed, from six or seven inks.
 import random
 import spotink { Batch, Correction, Reading, SearchOptions, Target }
-import ./support/shop { any_portions, batch_of, flat, kitchen_of, print_of }
+import ./support/shop { any_portions, batch_of, flat, print_of, recipe_of, shop_kitchen }
 
 const time_limit = 2s
 
@@ -18,7 +18,7 @@ data Failed { why: Text }
 // The limit is for four free cores, and the other tests share them at first. So a job that's too
 // slow is tried again when they've had time to finish.
 fn Job.correct_in_time(self) -> List<Correction> {
-  (kitchen, target) = (kitchen_of(@has_white), Target { swatch: @swatch })
+  (kitchen, target) = (shop_kitchen(@has_white), Target { swatch: @swatch })
   for pause in [0s, 0s, 90s] {
     _ = Timer.sleep(pause)
     start = Clock.monotonic()
@@ -53,7 +53,7 @@ fn check_known_jobs() {
 
   Job {
     batch: batch_of([(60, "cyan"), (940, "clear")]),
-    drawdown: print_of([(60, "cyan"), (940, "clear")]),
+    drawdown: print_of(shop_kitchen(), recipe_of([(60, "cyan"), (940, "clear")])),
     swatch: flat(0.85),
     room: 9_999_000,
   }.check_first("[clear]: 0.00")
@@ -61,8 +61,8 @@ fn check_known_jobs() {
   Job {
     has_white: false,
     batch: batch_of([(4_200_000, "clear"), (50_000, "black"), (750_000, "orange")]),
-    drawdown: print_of([(840, "clear"), (10, "black"), (150, "orange")]),
-    swatch: print_of([(130, "orange"), (860, "cyan"), (10, "magenta")]),
+    drawdown: print_of(shop_kitchen(), recipe_of([(840, "clear"), (10, "black"), (150, "orange")])),
+    swatch: print_of(shop_kitchen(), recipe_of([(130, "orange"), (860, "cyan"), (10, "magenta")])),
     room: 5_000_000,
   }.check_first("[magenta, cyan, black]: 4.26")
 }
@@ -76,7 +76,7 @@ fn check_narrow_valleys() {
   ] {
     job = Job {
       batch: batch_of([(37_000, ink)]),
-      drawdown: print_of([(1000, ink)]),
+      drawdown: print_of(shop_kitchen(), recipe_of([(1000, ink)])),
       swatch: flat(grey),
       room: 9_000_000,
     }
@@ -93,11 +93,11 @@ fn any_job(edit rng: random.Rng) -> Job {
   has_white = rng.below(3) > 0
   portions = any_portions(edit rng, has_white)
   kilograms = [1, 70, 5000][rng.below(3)]
-  drawdown = print_of(portions)
+  drawdown = print_of(shop_kitchen(), recipe_of(portions))
   swatch = match rng.below(4) {
     0 => flat(rng.float())
     1 => flat(0.85)
-    2 => print_of(any_portions(edit rng, has_white))
+    2 => print_of(shop_kitchen(), recipe_of(any_portions(edit rng, has_white)))
     else => drawdown.map(reading => Reading { ..reading, reflectance: reading.reflectance * 1.004 })
   }
 

@@ -1,9 +1,8 @@
 // Searches a large library at a spectrophotometer's 36 wavelengths, for colours that it has
 // printed, and then corrects the heaviest batch from it.
 import random
-import spotink {
-  Batch, Ink, InkReading, Kitchen, Portion, Reading, Recipe, SearchOptions, Target, Weight,
-}
+import spotink { Batch, Ink, Kitchen, Portion, Reading, Recipe, SearchOptions, Target, Weight }
+import ./support/shop { pigment, print_of }
 
 const wavelengths = [
   380, 390, 400, 410, 420, 430, 440, 450, 460, 470, 480, 490, 500, 510, 520, 530, 540, 550,
@@ -16,18 +15,7 @@ const max_inks = 4
 fn random_ink(edit rng: random.Rng, name: Str) -> Ink {
   (peak, width) = (400.0 + 300.0 * rng.float(), 30.0 + 100.0 * rng.float())
   (strength, scattering) = (F64(20).pow(rng.float()), rng.float().powi(4))
-  Ink {
-    name,
-    readings: wavelengths.map(wavelength => {
-      band = (-((F64(wavelength) - peak) / width).powi(2)).exp()
-      InkReading { wavelength, absorption: strength * (0.01 + band), scattering }
-    }),
-  }
-}
-
-fn print_of(kitchen: Kitchen<36>, recipe: Recipe) -> List<Reading> {
-  bands = kitchen.predict(recipe).bands
-  List.filled_by(36, at => Reading { wavelength: wavelengths[at], reflectance: bands[at] })
+  pigment(name, peak, width, strength, scattering, wavelengths)
 }
 
 // Five tonnes of three inks lack a fourth, and there's room for five tonnes more.

@@ -1,10 +1,10 @@
 import spotink { Illuminant, Lab, Target }
-import ./shop { base_inks, flat, kitchen_of, patchy_ink, print_of, recipe_of }
+import ../test/support/shop { base_inks, flat, kitchen_of, patchy_ink, recipe_of, target_of }
 
 test "a recipe matches its own print under every light" {
   kitchen = kitchen_of(base_inks())
   green = recipe_of([(700, "yellow"), (300, "cyan")])
-  target = Target { ..print_of(kitchen, green), second_light: each(Illuminant.all) }
+  target = Target { ..target_of(kitchen, green), second_light: each(Illuminant.all) }
   found = kitchen.assess(green, target)
   expect (found.error, found.second_error, found.drift) == (0.0, 0.0, 0.0)
 }
@@ -22,7 +22,7 @@ test "each error is the difference under its own light" {
   wanted = recipe_of([(100, "black"), (900, "clear")])
   tried = recipe_of([(170, "yellow"), (130, "magenta"), (130, "cyan"), (570, "clear")])
   found =
-    kitchen.assess(tried, Target { ..print_of(kitchen, wanted), light: :d65, second_light: :f11 })
+    kitchen.assess(tried, Target { ..target_of(kitchen, wanted), light: :d65, second_light: :f11 })
   for (light, error) in [(Illuminant.d65, found.error), (Illuminant.f11, found.second_error)] {
     swatch = kitchen.colour_of(kitchen.predict(wanted), light)
     expect error == swatch.difference(kitchen.colour_of(kitchen.predict(tried), light))

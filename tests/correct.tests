@@ -1,7 +1,7 @@
 // Corrections in the kitchen of README.md's example.
 import spotink { Batch, Correction, Kitchen, Refusal, SearchOptions, Target }
 import ./readme_shop { dark, green_batch, ink, kitchen, readings, swatch, target }
-import ./shop { batch_of, recipe_of }
+import ../test/support/shop { batch_of, print_of, recipe_of, target_of }
 
 fn correct(
   batch: Batch,
@@ -50,11 +50,10 @@ test "an ink that's new to the batch is added, and can fill the room" {
 }
 
 test "additions go by the choices' order, the batch by its own, and its recipe by the library's" {
-  drawdown = kitchen().predict(recipe_of([(1000, "cyan")]))
-  green = kitchen().predict(recipe_of([(483, "clear"), (285, "yellow"), (232, "cyan")]))
-  (batch, wanted) = (batch_of([(232, "cyan")]), Target { swatch: readings(green.bands) })
+  drawdown = print_of(kitchen(), recipe_of([(1000, "cyan")]))
+  green = target_of(kitchen(), recipe_of([(483, "clear"), (285, "yellow"), (232, "cyan")]))
   options = SearchOptions { inks: ["yellow", "clear"] }
-  best = kitchen().correct(batch, readings(drawdown.bands), wanted, 768, 3, options)[0]
+  best = kitchen().correct(batch_of([(232, "cyan")]), drawdown, green, 768, 3, options)[0]
   expect added(best) == "285 g yellow + 483 g clear" and best.error.to_fixed(2) == "0.00"
   expect "{best.batch}" == "232 g cyan + 285 g yellow + 483 g clear"
   expect "{best.to_file.recipe}" == "483 clear + 285 yellow + 232 cyan"

@@ -5,7 +5,7 @@ import spotink {
   Batch, Correction, Illuminant, Ink, InkReading, Kitchen, Lab, Reading, SearchOptions, Spectrum,
   Target, Weight,
 }
-import ./shop { base_inks, batch_of, flat, kitchen_of, pigment, recipe_of, sampled }
+import ../test/support/shop { base_inks, batch_of, flat, kitchen_of, pigment, recipe_of, sampled }
 
 // `held` has the batch's grams of each of the inks.
 data Job {

@@ -1,6 +1,6 @@
 import random
 import spotink { Ink, Kitchen, Match, Recipe, SearchOptions, Target }
-import ./shop { base_inks, flat, kitchen_of, print_of, recipe_of }
+import ../test/support/shop { base_inks, flat, kitchen_of, recipe_of, target_of }
 
 // Black is dear here, so a grey is cheaper to make from three colours.
 fn dear_black(recipe: Recipe) -> Int {
@@ -9,7 +9,7 @@ fn dear_black(recipe: Recipe) -> Int {
 
 fn search_grey(tolerance: F64) -> List<Match> {
   kitchen = kitchen_of(base_inks().first_items(5))
-  target = print_of(kitchen, recipe_of([(900, "clear"), (100, "black")]))
+  target = target_of(kitchen, recipe_of([(900, "clear"), (100, "black")]))
   kitchen.search(target, 4, SearchOptions { tolerance, count: 99 }, dear_black)
 }
 
@@ -30,7 +30,7 @@ test "within the tolerance the cheapest is first, and beyond it the closest" {
 
 test "the count is applied after the price, so the cheapest isn't cut off" {
   kitchen = kitchen_of(base_inks().first_items(5))
-  target = print_of(kitchen, recipe_of([(900, "clear"), (100, "black")]))
+  target = target_of(kitchen, recipe_of([(900, "clear"), (100, "black")]))
   count = each(1, 2)
   found = kitchen.search(target, 4, SearchOptions { tolerance: 1, count }, dear_black)
   expect found == search_grey(1)[..count]

@@ -2,7 +2,7 @@
 import random
 import spotink { SearchOptions }
 import ./readme_shop { kitchen, target }
-import ./shop { batch_of, recipe_of }
+import ../test/support/shop { batch_of, recipe_of }
 
 test "a search finds the same recipe from inks in another order, and prints it in that order" {
   options = SearchOptions { inks: ["cyan", "yellow", "clear"] }
@@ -32,8 +32,9 @@ data Mixture { quarters: [Ink; 4], seed: u64 }
 fn Mixture.amount_of(self, ink: Ink) -> Int { 250 * @quarters.count(each => each == ink) }
 
 // Returns a line for every ink, used or not, in any order.
-fn Mixture.lines(self, times: Int = 1) -> List<(Int, Str)> {
-  var rng = random.new(@seed), lines = Ink.all.map(ink => (times * @amount_of(ink), ink.name))
+fn Mixture.lines(self, times: Int = 1) -> List<(Int, Text)> {
+  var rng = random.new(@seed)
+  var lines: List<(Int, Text)> = Ink.all.map(ink => (times * @amount_of(ink), ink.name))
   rng.shuffle(edit lines)
   lines
 }

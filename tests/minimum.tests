@@ -1,11 +1,7 @@
 // The minimum, in the kitchen of README.md's example.
 import spotink { Batch, Correction, Match, SearchOptions, Target }
 import ./readme_shop { dark, green_batch, kitchen, readings, swatch, target }
-import ./shop { batch_of, recipe_of }
-
-fn print_of(portions: [(Int, Str)]) -> Target {
-  Target { swatch: readings(kitchen().predict(recipe_of(portions)).bands) }
-}
+import ../test/support/shop { batch_of, recipe_of, target_of }
 
 fn shown(found: Match) -> Text { "{found.recipe}: {found.error.to_fixed(2)}" }
 
@@ -14,7 +10,7 @@ fn search(wanted: Target, minimum: Int) -> List<Text> {
 }
 
 test "a trace is kept, raised or left out, whichever is closest" {
-  tint = print_of([(997, "clear"), (3, "cyan")])
+  tint = target_of(kitchen(), recipe_of([(997, "clear"), (3, "cyan")]))
   expect shown(kitchen().search(tint, 3)[0]) == "997 clear + 3 cyan: 0.00"
   expect search(tint, 3)[0] == "997 clear + 3 cyan: 0.00"
   expect search(tint, 5)[0] == "995 clear + 5 cyan: 0.60"
@@ -22,13 +18,14 @@ test "a trace is kept, raised or left out, whichever is closest" {
 }
 
 test "the other inks make up for one that's raised or left out" {
-  yellow = print_of([(600, "clear"), (396, "yellow"), (4, "cyan")])
+  yellow = target_of(kitchen(), recipe_of([(600, "clear"), (396, "yellow"), (4, "cyan")]))
   expect search(yellow, 5)[0] == "597 clear + 398 yellow + 5 cyan: 0.14"
   expect search(yellow, 10)[0] == "612 clear + 388 yellow: 0.57"
 }
 
 test "each set of inks gives its own closest recipe" {
-  expect search(print_of([(980, "clear"), (14, "yellow"), (6, "cyan")]), 10)[..2]
+  tint = target_of(kitchen(), recipe_of([(980, "clear"), (14, "yellow"), (6, "cyan")]))
+  expect search(tint, 10)[..2]
     == ["974 clear + 16 yellow + 10 cyan: 1.01", "989 clear + 11 yellow: 1.59"]
 }
 
@@ -43,7 +40,7 @@ test "above half of the parts, the minimum leaves only single inks" {
 
 test "recipes that meet the minimum are priced, ordered and counted as any are" {
   options = SearchOptions { minimum: 10, tolerance: 2.0, count: 2 }
-  tint = print_of([(980, "clear"), (14, "yellow"), (6, "cyan")])
+  tint = target_of(kitchen(), recipe_of([(980, "clear"), (14, "yellow"), (6, "cyan")]))
   found = kitchen().search(tint, 3, options, recipe => 1000 - recipe.portions[0].parts)
   expect found.map(each => ("{each.recipe}", each.price))
     == [("989 clear + 11 yellow", 11), ("974 clear + 16 yellow + 10 cyan", 26)]

@@ -2,7 +2,7 @@
 import random
 import spotink { Ink, Match, Recipe, SearchOptions, Target }
 import ./readme_shop
-import ./shop { base_inks, flat, kitchen_of, print_of, recipe_of }
+import ../test/support/shop { base_inks, flat, kitchen_of, recipe_of, target_of }
 
 fn inks_of(found: Match) -> List<Text> { found.recipe.portions.map(portion => portion.ink) }
 
@@ -16,7 +16,7 @@ fn parts_of_colour(recipe: Recipe) -> Int {
 
 test "neither the tolerance nor the price saves a set that's no closer than some of its inks" {
   kitchen = kitchen_of(base_inks())
-  target = print_of(kitchen, recipe_of([(410, "yellow"), (590, "black")]))
+  target = target_of(kitchen, recipe_of([(410, "yellow"), (590, "black")]))
   options = SearchOptions { tolerance: 1, minimum: each(1, 2) }
   found = kitchen.search(target, 3, options, parts_of_colour)
   expect "{found[0].recipe}" == "410 yellow + 590 black" and found[0].error == 0.0
@@ -60,7 +60,7 @@ test "at any minimum, a set is left out only if some of its inks come as close, 
   kitchen = kitchen_of(any_inks(edit rng))
   names = kitchen.usable_inks()
   parts = rng.below(1001)
-  print = print_of(kitchen, recipe_of([(parts, names[0]), (1000 - parts, names[1])]))
+  print = target_of(kitchen, recipe_of([(parts, names[0]), (1000 - parts, names[1])]))
   target = [print, Target { swatch: flat(rng.float()) }][rng.below(2)]
   minimum = each(1, any_minimum)
   options = SearchOptions { count: 99, tolerance: [0.0, 1.0, 99.0][rng.below(3)], minimum }
@@ -80,7 +80,7 @@ test "at any minimum, a set is left out only if some of its inks come as close, 
 
 test "a set that's left out takes no place in the count, and isn't priced" {
   kitchen = kitchen_of(base_inks())
-  target = print_of(kitchen, recipe_of([(410, "yellow"), (590, "black")]))
+  target = target_of(kitchen, recipe_of([(410, "yellow"), (590, "black")]))
   options = SearchOptions { tolerance: 1, count: 1, minimum: each(1, 2) }
   found = kitchen.search(target, 3, options, recipe => {
     expect recipe.portions.map(portion => portion.ink) != ["clear", "yellow", "black"]

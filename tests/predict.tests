@@ -1,6 +1,6 @@
 import random
 import spotink { Ink, InkReading, Kitchen, Portion, Reading, Recipe }
-import ./shop { base_inks, flat, kitchen_of, patchy_ink, recipe_of, sampled }
+import ../test/support/shop { base_inks, flat, kitchen_of, patchy_ink, recipe_of, sampled }
 
 fn one_band(name: Str, absorption: F64, scattering: F64) -> Ink {
   Ink { name, readings: [InkReading { wavelength: 550, absorption, scattering }] }

@@ -1,11 +1,11 @@
 // Compares the search with trying recipes one by one. Nothing here knows how the search works.
 import random
 import spotink { Ink, Kitchen, Portion, Recipe, SearchOptions, Target }
-import ./shop { base_inks, flat, kitchen_of, pigment, print_of, recipe_of }
+import ../test/support/shop { base_inks, flat, kitchen_of, pigment, recipe_of, target_of }
 
 // Swatches that the shop's inks didn't print, some of them beyond what those can reach.
 fn foreign_swatch(peak: F64, strength: F64) -> Target {
-  print_of(kitchen_of([pigment("theirs", peak, 60, strength, 0.2)]), recipe_of([(1000, "theirs")]))
+  target_of(kitchen_of([pigment("theirs", peak, 60, strength, 0.2)]), recipe_of([(1000, "theirs")]))
 }
 
 fn error_of(kitchen: Kitchen<16>, parts: [Int], target: Target) -> F64 {
@@ -47,7 +47,7 @@ test "any print of up to four base inks is matched too closely to see" (seed: u6
     left -= parts
   }
 
-  expect kitchen.search(print_of(kitchen, Recipe(portions)), 4)[0].error < 0.1
+  expect kitchen.search(target_of(kitchen, Recipe(portions)), 4)[0].error < 0.1
 }
 
 test "a tint of a few parts of very strong inks is found again" {
@@ -58,7 +58,7 @@ test "a tint of a few parts of very strong inks is found again" {
   ])
 
   tint = recipe_of([(995, "clear"), (2, "magenta"), (3, "black")])
-  expect kitchen.search(print_of(kitchen, tint), 3)[0].recipe == tint
+  expect kitchen.search(target_of(kitchen, tint), 3)[0].recipe == tint
 }
 
 // Each order of magnitude from `low` to `high` is as likely as any other.
@@ -88,7 +88,7 @@ test "a print is matched too closely to see, whatever the strength of its inks" 
     portions.push(Portion { ink: "clear", parts: 1000 - portions.sum(portion => portion.parts) })
     rng.shuffle(edit inks)
     kitchen = kitchen_of(inks)
-    expect kitchen.search(print_of(kitchen, Recipe(portions)), inks.size)[0].error < 1.0
+    expect kitchen.search(target_of(kitchen, Recipe(portions)), inks.size)[0].error < 1.0
   }
 }
 
@@ -104,7 +104,7 @@ test "a tint of very strong inks is found again, though it's dark at the minimum
 
     kitchen = kitchen_of(inks)
     tint = recipe_of([(999 - 2 * minimum, "clear"), (minimum + 1, "first"), (minimum, "second")])
-    expect kitchen.search(print_of(kitchen, tint), 3, SearchOptions { minimum })[0].error == 0.0
+    expect kitchen.search(target_of(kitchen, tint), 3, SearchOptions { minimum })[0].error == 0.0
   }
 }
 

@@ -1,6 +1,6 @@
 // The kitchen, the target and the batch of README.md's example.
 import spotink { Batch, Ink, InkReading, Kitchen, Reading, Target }
-import ./shop { batch_of }
+import ../test/support/shop { batch_of }
 
 const wavelengths = [450, 550, 650]
 
@@ -30,6 +30,6 @@ pub const dark = [0.10, 0.46, 0.12]
 
 pub fn target() -> Target { Target { swatch: readings(swatch) } }
 
-pub fn green_batch(more: [(Int, Str)] = []) -> Batch {
+pub fn green_batch(more: [(Int, Text)] = []) -> Batch {
   batch_of([(483, "clear"), (285, "yellow"), (232, "cyan")] + more)
 }

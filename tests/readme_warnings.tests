@@ -1,11 +1,11 @@
 // The answers that README.md warns of. If one of these changes, so must its warning.
 import spotink { SearchOptions, Spectrum, Target }
 import ./readme_shop { ink, readings }
-import ./shop { base_inks, batch_of, kitchen_of, print_of, recipe_of }
+import ../test/support/shop { base_inks, batch_of, kitchen_of, recipe_of, target_of }
 
 test "a large error can rank a greenish grey ahead of a plain one, for a magenta" {
   kitchen = kitchen_of(base_inks())
-  magenta = print_of(kitchen, recipe_of([(500, "magenta"), (500, "clear")]))
+  magenta = target_of(kitchen, recipe_of([(500, "magenta"), (500, "clear")]))
   options = SearchOptions { inks: kitchen.usable_inks().filter(name => name != "magenta") }
   found = kitchen.search(magenta, 3, options)
   expect found[..2].map(each => "{each.recipe}: {each.error.to_fixed(2)}")

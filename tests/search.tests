@@ -1,13 +1,13 @@
 import spotink { Illuminant, Ink, InkReading, Kitchen, Reading, Refusal, SearchOptions, Target }
 import ./readme_shop
-import ./shop {
-  base_inks, cream_kitchen, flat, kitchen_of, patchy_ink, pigment, print_of, recipe_of, sampled,
+import ../test/support/shop {
+  base_inks, cream_kitchen, flat, kitchen_of, patchy_ink, pigment, recipe_of, sampled, target_of,
 }
 
 test "a print's own recipe is found again, on white paper and on cream" {
   kitchen = each(kitchen_of(base_inks()), cream_kitchen())
   recipe = recipe_of(
-    each<List<(Int, Str)>>(
+    each<List<(Int, Text)>>(
       [(1000, "cyan")],
       [(997, "clear"), (3, "black")],
       [(640, "yellow"), (335, "cyan"), (25, "black")],
@@ -15,7 +15,7 @@ test "a print's own recipe is found again, on white paper and on cream" {
     )
   )
 
-  best = kitchen.search(print_of(kitchen, recipe), 4)[0]
+  best = kitchen.search(target_of(kitchen, recipe), 4)[0]
   expect best.recipe.portions == recipe.portions and best.error == 0.0
 }
 
@@ -69,7 +69,7 @@ test "a tie goes to the recipe with fewer inks" {
     pigment("clear", 550, 50, 0, 0),
     pigment("white", 550, 50, 0, 1),
   ])
-  found = kitchen.search(print_of(kitchen, recipe_of([(1000, "white")])), 2)
+  found = kitchen.search(target_of(kitchen, recipe_of([(1000, "white")])), 2)
   expect found.first_items(2).map(each => "{each.recipe}")
     == ["1000 white", "500 chalk + 500 clear"]
 }
@@ -85,7 +85,7 @@ test "an ink with a gap refuses the search, until it's left out" {
 
 test "a search keeps to its choices, though another ink would match exactly" {
   kitchen = kitchen_of(base_inks())
-  target = print_of(kitchen, recipe_of([(900, "clear"), (100, "black")]))
+  target = target_of(kitchen, recipe_of([(900, "clear"), (100, "black")]))
   options = SearchOptions { inks: ["cyan", "clear", "orange"], count: 99 }
   chosen = kitchen_of([3, 0, 5].map(at => kitchen.inks[at]))
   found = kitchen.search(target, 3, options)

@@ -2,7 +2,7 @@
 // from a separate program that shares only the CIE's tables with it: Kubelka's hyperbolic solution,
 // a plain sum over the tables every 5 nm, and CIEDE2000 as Sharma writes it.
 import spotink { Ink, InkReading, Kitchen, Lab, Match, Reading, Target }
-import ./shop { recipe_of }
+import ../test/support/shop { recipe_of }
 
 const wavelengths = [420, 480, 540, 600, 660]
 

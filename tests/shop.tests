@@ -1,71 +1,0 @@
-// A made-up shop for the tests. Its inks have smooth absorption bands, as real pigments do.
-import spotink { Batch, Ink, InkReading, Kitchen, Portion, Reading, Recipe, Target, Weight }
-
-pub const sampled = [400, 420, 440, 460, 480, 500, 520, 540, 560, 580, 600, 620, 640, 660, 680, 700]
-
-pub fn pigment(name: Str, peak: F64, width: F64, strength: F64, scattering: F64) -> Ink {
-  Ink {
-    name,
-    readings: sampled.map(wavelength => {
-      band = (-((F64(wavelength) - peak) / width).powi(2)).exp()
-      InkReading { wavelength, absorption: strength * (0.01 + band), scattering }
-    }),
-  }
-}
-
-pub fn base_inks() -> List<Ink> {
-  [
-    pigment("clear", 550, 50, 0, 0),
-    pigment("yellow", 430, 55, 3, 0.1),
-    pigment("magenta", 540, 50, 3, 0.05),
-    pigment("cyan", 640, 75, 4, 0.02),
-    pigment("black", 550, 900, 6, 0.05),
-    pigment("orange", 470, 70, 3, 0.3),
-  ]
-}
-
-// An ink that has no measurement at 560 or 600 nm.
-pub fn patchy_ink() -> Ink {
-  var ink = pigment("patchy", 580, 40, 3, 0.1)
-  ink.readings.retain(reading => reading.wavelength is not 560 | 600)
-  ink
-}
-
-pub fn flat(reflectance: F64) -> List<Reading> {
-  sampled.map(wavelength => Reading { wavelength, reflectance })
-}
-
-pub fn kitchen_of(inks: [Ink]) -> Kitchen<16> { Kitchen(sampled, flat(0.85), inks) }
-
-// The base inks as a real shop might measure them. Each scatters blue more than red, the paper is
-// cream, and the film is thin.
-pub fn cream_kitchen() -> Kitchen<16> {
-  var inks = base_inks()
-  for edit ink in inks {
-    for edit reading in ink.readings {
-      reading.scattering *= 4.0 * (550.0 / F64(reading.wavelength)).powi(4)
-    }
-  }
-
-  paper = sampled.map(wavelength => Reading { wavelength, reflectance: F64(wavelength) / 800.0 })
-  Kitchen(sampled, paper, inks, thickness: 0.6)
-}
-
-pub fn recipe_of(portions: [(Int, Str)]) -> Recipe {
-  Recipe(portions.map(((parts, ink)) => Portion { ink, parts }))
-}
-
-pub fn batch_of(weights: [(Int, Str)]) -> Batch {
-  Batch(weights.map(((grams, ink)) => Weight { ink, grams }))
-}
-
-// The target that a print of this recipe would make.
-pub fn print_of(kitchen: Kitchen<16>, recipe: Recipe) -> Target {
-  bands = kitchen.predict(recipe).bands
-  Target {
-    swatch: List.filled_by(16, band => Reading {
-      wavelength: sampled[band],
-      reflectance: bands[band],
-    }),
-  }
-}
