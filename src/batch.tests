@@ -1,4 +1,4 @@
-import ../test/support/shop { batch_of }
+import ../test/support/shop { Minimum, batch_of }
 
 test "a batch keeps its inks in order, apart from those that weigh nothing" {
   batch = batch_of([(7, "red"), (0, "green"), (2500, "blue"), (0, "red")])
@@ -101,8 +101,6 @@ test "if every ink is short, those that stay make up the whole" {
   expect filed([(390, "clear"), (210, "yellow"), (200, "cyan"), (200, "black")], 400)
     == "600 clear + 400 yellow"
 }
-
-type Minimum = Int where 1 <= it <= 1000
 
 test "any batch is filed with any minimum, and keeps the inks that it should" (
   drawn: [u8; 5],

@@ -1,11 +1,8 @@
-// Compares corrections with a slow model that tries every way to fill the room. The model mixes the
-// inks itself, and has a kitchen print each mixture as if it were a single ink.
+// Compares corrections with a slow model that tries every way to fill the room.
 import random
-import spotink {
-  Batch, Correction, Illuminant, Ink, InkReading, Kitchen, Lab, Reading, SearchOptions, Spectrum,
-  Target, Weight,
-}
-import ../test/support/shop { base_inks, batch_of, flat, kitchen_of, pigment, recipe_of, sampled }
+import spotink { Batch, Correction, Illuminant, Ink, Lab, SearchOptions, Spectrum, Target, Weight }
+import ./mixing_model { printed, readings }
+import ../test/support/shop { Minimum, base_inks, flat, kitchen_of, pigment, recipe_of, sampled }
 
 // `held` has the batch's grams of each of the inks.
 data Job {
@@ -16,23 +13,6 @@ data Job {
   room: Int,
   max_inks: Int,
   options: SearchOptions = SearchOptions {},
-}
-
-fn printed(inks: [Ink], grams: [Int], thickness: F64 = 1.0) -> Spectrum<16> {
-  var mixed = pigment("mixed", 550, 50, 0, 0)
-  for at, ink in inks {
-    share = thickness * F64(grams[at]) / F64(grams.sum())
-    for band, reading in ink.readings {
-      mixed.readings[band].absorption += share * reading.absorption
-      mixed.readings[band].scattering += share * reading.scattering
-    }
-  }
-
-  kitchen_of([mixed]).predict(recipe_of([(1000, "mixed")]))
-}
-
-fn readings(spectrum: Spectrum<16>) -> List<Reading> {
-  List.filled_by(16, at => Reading { wavelength: sampled[at], reflectance: spectrum.bands[at] })
 }
 
 fn Job.corrections(self) -> List<Correction> {
@@ -178,8 +158,6 @@ test "any correction only adds what's allowed, and its numbers are those of its 
   }
 }
 
-type Minimum = Int where 1 <= it <= 1000
-
 test "a minimum changes only the recipe to file, whose numbers are those of its own parts" (
   seed: u64,
   batch_digits: Digits,
@@ -232,19 +210,4 @@ test "a batch that can be put right is, whatever its weight and the strength of 
     // The first may be 0.1 worse than the closest, if it's simpler.
     expect job.corrections()[0].error < 0.2
   }
-}
-
-const readme: [u8] = embed "../README.md"
-
-test "for a colour that's far out of reach, more room is no worse than README.md says it can be" {
-  inks = base_inks()
-  batch = batch_of([(960, "clear"), (40, "yellow"), (10, "cyan")])
-  drawdown = readings(printed(inks, [960, 40, 0, 10, 0, 0]))
-  magenta = Target { swatch: readings(printed(inks, [30, 260, 710, 0, 0, 0])) }
-  options = SearchOptions { inks: ["black", "cyan"] }
-  less = kitchen_of(inks).correct(batch, drawdown, magenta, 250, 4, options)[0]
-  more = kitchen_of(inks).correct(batch, drawdown, magenta, 300, 4, options)[0]
-  expect less.additions.map(added => "{added}") == ["174 g black", "38 g cyan"]
-  expect less.error.to_fixed(2) == "16.42" and more.error < 31.945
-  expect more.error - less.error <= 20.0 and readme.contains("allow for a miss of up to 20")
 }

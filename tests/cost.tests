@@ -1,6 +1,8 @@
 import random
 import spotink { Ink, Kitchen, Match, Recipe, SearchOptions, Target }
-import ../test/support/shop { base_inks, flat, kitchen_of, recipe_of, target_of }
+import ../test/support/shop {
+  any_inks_with_twin, base_inks, flat, kitchen_of, recipe_of, target_of,
+}
 
 // Black is dear here, so a grey is cheaper to make from three colours.
 fn dear_black(recipe: Recipe) -> Int {
@@ -73,20 +75,9 @@ fn print_alike(kitchen: Kitchen<16>, first: Recipe, second: Recipe) -> Bool {
 test "of recipes that print alike, the cheaper is first and then the one with fewer inks" (
   seed: u64,
 ) {
-  var rng = random.new(seed), inks = base_inks()[1..].map(ink => ink)
-  rng.shuffle(edit inks)
-
-  // The twin is another supplier's copy of an ink, or that ink ready mixed with clear.
-  var twin = Ink { ..inks[0], name: "twin" }
+  var rng = random.new(seed)
   strength = [1.0, 0.5, 0.2][rng.below(3)]
-  for edit reading in twin.readings {
-    reading.absorption *= strength
-    reading.scattering *= strength
-  }
-
-  inks = [base_inks()[0], inks[0], inks[1], twin]
-  rng.shuffle(edit inks)
-  kitchen = kitchen_of(inks)
+  kitchen = kitchen_of(any_inks_with_twin(edit rng, strength, has_original: true))
   target = Target { swatch: flat(rng.float()) }
   matches = kitchen.search(target, 4, SearchOptions { count: 99 }, dear_twin)
   for at, later in matches {

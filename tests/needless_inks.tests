@@ -1,8 +1,10 @@
 // A search doesn't list a set of inks if some of them come as close without the others.
 import random
-import spotink { Ink, Match, Recipe, SearchOptions, Target }
+import spotink { Match, Recipe, SearchOptions, Target }
 import ./readme_shop
-import ../test/support/shop { base_inks, flat, kitchen_of, recipe_of, target_of }
+import ../test/support/shop {
+  Minimum, any_inks_with_twin, base_inks, flat, kitchen_of, recipe_of, target_of,
+}
 
 fn inks_of(found: Match) -> List<Text> { found.recipe.portions.map(portion => portion.ink) }
 
@@ -33,31 +35,17 @@ test "an ink and its copy aren't offered together" {
   expect not found.any(other => has_both(other, "cyan", "copy"))
 }
 
-// Clear, two other inks, and a fourth that may be a copy of one of them or ready mixed with clear.
-fn any_inks(edit rng: random.Rng) -> List<Ink> {
-  var colours = copy base_inks()[1..]
-  rng.shuffle(edit colours)
-  var fourth = Ink { ..colours[rng.below(3)], name: "fourth" }
-  strength = [1.0, 0.5][rng.below(2)]
-  for edit reading in fourth.readings {
-    reading.absorption *= strength
-    reading.scattering *= strength
-  }
-
-  var inks: List<Ink> = [base_inks()[0], colours[0], colours[1], fourth]
-  rng.shuffle(edit inks)
-  inks
-}
-
-type Minimum = Int where 1 <= it <= 400
+// A larger minimum would seldom leave room for a second ink, and so for a needless one.
+type MinimumForMixtures = Minimum where it <= 400
 
 test "at any minimum, a set is left out only if some of its inks come as close, and always then" (
   seed: u64,
-  any_minimum: Minimum,
+  any_minimum: MinimumForMixtures,
 ) {
   set_time_limit(120s)
   var rng = random.new(seed)
-  kitchen = kitchen_of(any_inks(edit rng))
+  (strength, has_original) = ([1.0, 0.5][rng.below(2)], rng.below(3) > 0)
+  kitchen = kitchen_of(any_inks_with_twin(edit rng, strength, has_original))
   names = kitchen.usable_inks()
   parts = rng.below(1001)
   print = target_of(kitchen, recipe_of([(parts, names[0]), (1000 - parts, names[1])]))

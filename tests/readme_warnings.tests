@@ -1,5 +1,6 @@
 // The answers that README.md warns of. If one of these changes, so must its warning.
 import spotink { SearchOptions, Spectrum, Target }
+import ./mixing_model
 import ./readme_shop { ink, readings }
 import ../test/support/shop { base_inks, batch_of, kitchen_of, recipe_of, target_of }
 
@@ -30,4 +31,19 @@ test "an expected colour can be lighter than the bare paper" {
   expect best.additions.map(added => "{added}") == ["5000 g clear"]
   expect best.error.to_fixed(2) == "6.39" and best.colour.l.to_fixed(2) == "96.76"
   expect kitchen.colour_of(Spectrum { bands: [0.82, 0.85, 0.86] }, :d50).l.to_fixed(2) == "93.83"
+}
+
+const readme: [u8] = embed "../README.md"
+
+test "for a colour that's far out of reach, more room is no worse than README.md says it can be" {
+  inks = base_inks()
+  batch = batch_of([(960, "clear"), (40, "yellow"), (10, "cyan")])
+  drawdown = mixing_model.readings(mixing_model.printed(inks, [960, 40, 0, 10, 0, 0]))
+  swatch = mixing_model.readings(mixing_model.printed(inks, [30, 260, 710, 0, 0, 0]))
+  (magenta, options) = (Target { swatch }, SearchOptions { inks: ["black", "cyan"] })
+  less = kitchen_of(inks).correct(batch, drawdown, magenta, 250, 4, options)[0]
+  more = kitchen_of(inks).correct(batch, drawdown, magenta, 300, 4, options)[0]
+  expect less.additions.map(added => "{added}") == ["174 g black", "38 g cyan"]
+  expect less.error.to_fixed(2) == "16.42" and more.error < 31.945
+  expect more.error - less.error <= 20.0 and readme.contains("allow for a miss of up to 20")
 }

@@ -1,7 +1,8 @@
 import spotink { Illuminant, Ink, InkReading, Kitchen, Reading, Refusal, SearchOptions, Target }
 import ./readme_shop
 import ../test/support/shop {
-  base_inks, cream_kitchen, flat, kitchen_of, patchy_ink, pigment, recipe_of, sampled, target_of,
+  Minimum, base_inks, cream_kitchen, flat, kitchen_of, patchy_ink, pigment, recipe_of, sampled,
+  target_of,
 }
 
 test "a print's own recipe is found again, on white paper and on cream" {
@@ -147,8 +148,6 @@ fn Pigment.ink(self, name: Str) -> Ink {
     F64(@scattering) / 16.0,
   )
 }
-
-type Minimum = Int where 1 <= it <= 1000
 
 test "any inks and any swatch give sound recipes, in order" (
   pigments: [Pigment; 4],

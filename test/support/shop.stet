@@ -94,3 +94,23 @@ pub fn any_portions(edit rng: random.Rng, has_white: Bool) -> List<(Int, Text)> 
   others = names[1..1 + rng.below(4)].map(name => (1 + rng.below(rng.below(330) + 1), name))
   [(1000 - others.sum(other => other.0), names[0])] + others
 }
+
+// Clear, two other base inks and one called "twin", in any order. At a strength of 1 the twin is
+// another supplier's copy of a base ink, and below that it's the ink ready mixed with clear.
+// `has_original` says whether that ink is one of the two.
+pub fn any_inks_with_twin(edit rng: random.Rng, strength: F64, has_original: Bool) -> List<Ink> {
+  var colours = copy base_inks()[1..]
+  rng.shuffle(edit colours)
+  var twin = Ink { ..colours[if has_original { 0 } else { 2 }], name: "twin" }
+  for edit reading in twin.readings {
+    reading.absorption *= strength
+    reading.scattering *= strength
+  }
+
+  var inks: List<Ink> = [base_inks()[0], colours[0], colours[1], twin]
+  rng.shuffle(edit inks)
+  inks
+}
+
+// Any minimum that the options may have.
+pub type Minimum = Int where 1 <= it <= 1000
