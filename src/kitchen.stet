@@ -7,6 +7,7 @@ import ./batch { Batch, Weight, parts_of }
 import ./closest { closest_additions, closest_recipes, is_allowed }
 import ./colour { Lab }
 import ./correction { Correction, Drawdown }
+import ./filing { recipe_to_file }
 import ./film { Film }
 import ./light { Illuminant, Light }
 import ./measurements {

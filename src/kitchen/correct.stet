@@ -124,7 +124,7 @@ fn Kitchen.correction_of<n>(
   }
 
   corrected = batch.with_added(additions)
-  recipe = corrected.to_recipe(@ink_names(), minimum)
+  recipe = recipe_to_file(corrected, @ink_names(), minimum)
   to_file = test_print.judge_recipe(recipe, @predict(recipe))
   test_print.judge(additions, corrected, @predict_batch(corrected), to_file)
 }
