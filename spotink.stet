@@ -10,6 +10,7 @@ import ./src/light
 import ./src/measurements
 import ./src/options
 import ./src/recipe
+import ./src/refusal
 import ./src/spectrum
 import ./src/target
 
@@ -19,8 +20,9 @@ pub type SearchOptions = options.SearchOptions
 pub type Reading = measurements.Reading
 pub type InkReading = measurements.InkReading
 pub type Ink = measurements.Ink
-pub type Subject = measurements.Subject
-pub type Refusal = measurements.Refusal
+
+pub type Subject = refusal.Subject
+pub type Refusal = refusal.Refusal
 
 pub type Recipe = recipe.Recipe
 pub type Portion = recipe.Portion

@@ -1,7 +1,8 @@
 // A pot of mixed ink, in whole grams.
 
-import ./measurements { Refusal, are_distinct, check_no_repeats }
+import ./ink_names { are_distinct, check_no_repeats }
 import ./recipe { total_parts }
+import ./refusal { Refusal }
 
 // The most that a batch may weigh, with all that may be added to it.
 pub const max_grams = 10_000_000

@@ -9,14 +9,15 @@ import ./colour { Lab }
 import ./correction { Correction, Drawdown }
 import ./filing { recipe_to_file }
 import ./film { Film }
+import ./ink_names { are_distinct, check_no_repeats }
 import ./light { Illuminant, Light }
 import ./measurements {
-  Ink, Reading, Refusal, are_distinct, check_no_repeats, check_wavelengths, is_sampling,
-  is_well_measured, reflectance_of,
+  Ink, Reading, check_wavelengths, is_sampling, is_well_measured, reflectance_of,
 }
 import ./needless { without_needless_matches }
 import ./options { SearchOptions }
 import ./recipe { Recipe, total_parts }
+import ./refusal { Refusal }
 import ./shortlist { shortlist }
 import ./spectrum { Spectrum }
 import ./target { Booth, Colours, Match, Target }

@@ -1,7 +1,8 @@
 // The options that a search and a correction share.
 
-import ./measurements { Refusal, check_no_repeats }
+import ./ink_names { check_no_repeats }
 import ./recipe { total_parts }
+import ./refusal { Refusal }
 
 pub data SearchOptions {
   // The most recipes or corrections to return.

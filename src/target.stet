@@ -2,8 +2,9 @@
 
 import ./colour { Lab, Offset }
 import ./light { Illuminant, Light }
-import ./measurements { Reading, Refusal, reflectance_of }
+import ./measurements { Reading, reflectance_of }
 import ./recipe { Recipe }
+import ./refusal { Refusal }
 import ./spectrum { Spectrum }
 
 pub data Target { swatch: List<Reading>, light: Illuminant = :d50, second_light: Illuminant = :a }
