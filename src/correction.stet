@@ -43,7 +43,7 @@ pub fn Drawdown.expected<n>(self, prediction: Spectrum<n>) -> Colours {
 
 // Returns how far the expected colour is from the swatch, under just the first light.
 pub fn Drawdown.miss<n>(self, prediction: Spectrum<n>) -> Offset {
-  @booth.wanted.offset_to(@measured.first + (@booth.light.colour_of(prediction) - @predicted.first))
+  @booth.miss(@measured.first + (@booth.first_colour_of(prediction) - @predicted.first))
 }
 
 pub fn Drawdown.judge_recipe<n>(self, recipe: Recipe, prediction: Spectrum<n>) -> Match {

@@ -44,32 +44,23 @@ pub Colours is vector
 pub data Errors { first: F64, second: F64, drift: F64 }
 
 // A target's two lights, and the swatch's colour under each.
-pub type Booth<n> {
-  pub readonly light: Light<n>,
-  pub readonly wanted: Lab,
-  second_light: Light<n>,
-  second_wanted: Lab,
-}
+pub type Booth<n> { light: Light<n>, second_light: Light<n>, pub readonly wanted: Colours }
 
 pub fn Booth.new<n>(target: Target, wavelengths: [Int; n]) -> Booth<n> fails Refusal {
   swatch = reflectance_of(:swatch, target.swatch, wavelengths)
-  first = Light(target.light, wavelengths)
-  second = Light(target.second_light, wavelengths)
-  Booth {
-    light: first,
-    wanted: first.colour_of(swatch),
-    second_light: second,
-    second_wanted: second.colour_of(swatch),
-  }
+  light = Light(target.light, wavelengths)
+  second_light = Light(target.second_light, wavelengths)
+  wanted = Colours { first: light.colour_of(swatch), second: second_light.colour_of(swatch) }
+  Booth { light, second_light, wanted }
 }
 
-pub spec fn Booth.wanted_colours<n>(self) -> Colours {
-  Colours { first: @wanted, second: @second_wanted }
+// Returns a print's colour under just the first light, which is all that a descent goes by.
+pub fn Booth.first_colour_of<n>(self, reflectance: Spectrum<n>) -> Lab {
+  @light.colour_of(reflectance)
 }
 
-pub fn Booth.miss<n>(self, reflectance: Spectrum<n>) -> Offset {
-  @wanted.offset_to(@light.colour_of(reflectance))
-}
+// Returns how far a colour under the first light is from the swatch.
+pub fn Booth.miss<n>(self, colour: Lab) -> Offset { @wanted.first.offset_to(colour) }
 
 pub fn Booth.colours_of<n>(self, reflectance: Spectrum<n>) -> Colours {
   Colours { first: @light.colour_of(reflectance), second: @second_light.colour_of(reflectance) }
@@ -77,9 +68,9 @@ pub fn Booth.colours_of<n>(self, reflectance: Spectrum<n>) -> Colours {
 
 pub fn Booth.errors_of<n>(self, colours: Colours) -> Errors {
   Errors {
-    first: @wanted.difference(colours.first),
-    second: @second_wanted.difference(colours.second),
-    drift: @second_wanted.difference(colours.second - (colours.first - @wanted)),
+    first: @wanted.first.difference(colours.first),
+    second: @wanted.second.difference(colours.second),
+    drift: @wanted.second.difference(colours.second - (colours.first - @wanted.first)),
   }
 }
 

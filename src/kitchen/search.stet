@@ -62,7 +62,7 @@ pub fn Kitchen.search<n, E>(
   recipes = closest_recipes(names, max_inks, options.minimum, (inks, amounts) => {
     var mixture = Film<n>.clear()
     for at, ink in inks { mixture.mix_in(films[ink], amounts[at]) }
-    booth.miss(mixture.reflectance_on(@paper))
+    booth.miss(booth.first_colour_of(mixture.reflectance_on(@paper)))
   })
 
   // Each recipe is judged afresh from its whole parts, so no number from the search is reported.

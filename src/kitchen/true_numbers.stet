@@ -72,12 +72,12 @@ spec fn Kitchen.is_judged_by<n>(self, test_print: Drawdown<n>, found: Correction
     and @predict(filed.recipe) returns filed_print
     and are_true_numbers(
       numbers_of_batch(found),
-      test_print.booth.wanted_colours(),
+      test_print.booth.wanted,
       test_print.expected(new_print),
     )
     and are_true_numbers(
       numbers_of_recipe(filed),
-      test_print.booth.wanted_colours(),
+      test_print.booth.wanted,
       test_print.expected(filed_print),
     )
 }
