@@ -40,6 +40,8 @@ pub fn best_dose(pot: Pot, miss_of: fn([F64]) -> Offset) -> Dose {
 // A descent along a line can't go around a hill, so one ink is tried all the way up the room: gram
 // by gram at first, then in steps of a thousandth, and last gram by gram around the best step.
 fn climb(edit best: Dose, miss_of: fn([F64]) -> Offset) {
+  claim best.room == old best.room and best.grams.size == old best.grams.size
+
   var grams = 0
   while grams < best.room {
     grams = min(grams + stride(grams), best.room)
@@ -142,6 +144,8 @@ fn Dose.is_beyond(self, blend: Blend) -> Bool { blend.error() > @error * (1.0 + 
 // Along a narrow valley only cuts of a few grams work, and it would take a million of those to
 // cover tonnes. So if the cuts go on for long they're helped by leaps, and in the end they stop.
 fn lighten(take stage: Stage, miss_of: fn([F64]) -> Offset, edit best: Dose) {
+  claim best.room == old best.room and best.grams.size == old best.grams.size
+
   stage.reach = 1  // This rounds many times, and the wide search for a closer dose is over.
   var cut = 1, earlier = copy best.grams
   for cuts in 1..=max_cuts {
@@ -169,6 +173,8 @@ const max_cuts = 1500
 // far, and so on until there's nothing left to add. Whole grams only fit a valley here and there,
 // so a miss is no reason to stop.
 fn leap(take stage: Stage, from: [Int], miss_of: fn([F64]) -> Offset, edit best: Dose) {
+  claim best.room == old best.room and best.grams.size == old best.grams.size
+
   to = copy best.grams
   saved = from.sum() - to.sum()
   var times = 1
@@ -205,6 +211,8 @@ fn lightest_alike(pot: Pot, grams: [Int]) -> List<Int> {
 // Changes to these grams, if they can be added and are better.
 fn Dose.consider(edit self, grams: [Int], miss_of: fn([F64]) -> Offset) {
   require grams.size == @grams.size
+
+  claim @room == old @room and @grams.size == old @grams.size
 
   if grams.any(each => each < 0) or grams.sum() > @room { return }
   other = Dose { grams, error: miss_of(grams.map(F64)).difference(), room: @room }

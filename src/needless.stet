@@ -97,6 +97,11 @@ fn subsets(inks: [Text]) -> List<List<Text>> {
 // Returns the first `count` corrections that aren't needless. Each has to add a different set of
 // inks, and to come after any that makes it needless.
 pub fn without_needless_corrections(take ranked: List<Correction>, count: Int) -> List<Correction> {
+  claim if count >= 1 and (old ranked).size >= 1 { 1 <= result.size <= count }
+  claim every found in result {
+    any candidate in old ranked { identical(found, candidate) }
+  }
+
   // It's enough to look at those that were kept. If one that was left out makes a correction
   // needless, then something that was kept makes them both needless.
   var kept = List<Correction>()
