@@ -78,6 +78,7 @@ pub fn closest_additions(
     Candidate { inks, amounts: dose.grams, error: dose.error }
   })
 
+  // The prover needs to be shown, a step at a time, that each dose keeps to the limits.
   prove every inks in combinations { inks.count(ink => held[ink] == 0) <= max_new_inks }
   prove every dose in doses { dose.inks.all(ink => 0 <= ink < names.size) }
   prove every dose in doses {
