@@ -1,9 +1,8 @@
 // Finds the closest recipe, or the closest additions to a batch, for each set of inks.
 
-import parallel
 import ./batch { Batch, Weight }
 import ./colour { Offset }
-import ./combinations { Candidate, best_of_each_set, combinations_of }
+import ./combinations { Candidate, best_of_each_set, combinations_of, try_each }
 import ./dosing { Pot, best_dose }
 import ./floor { floor_for }
 import ./needless { thinned_out }
@@ -28,10 +27,14 @@ pub fn closest_recipes(
 
   floor = floor_for(minimum)
   combinations = combinations_of(names.size, min(max_inks, total_parts / minimum), _ => true)
-  fits = parallel.map(combinations, inks => {
+  fits = try_each(combinations, inks => {
     fit = best_fit(inks.size, floor, amounts => miss_of(inks, amounts))
     Candidate { inks, amounts: fit.parts, error: fit.error }
   })
+
+  prove every fit in fits {
+    fit.inks.size <= max_inks and fit.amounts.all(part => part >= floor.parts)
+  }
 
   // If every fit keeps all of its inks, each set has just one, and most of those are needless.
   closest = if floor.keeps_every_ink() { thinned_out(fits) } else { best_of_each_set(fits) }
@@ -72,7 +75,7 @@ pub fn closest_additions(
   // Each added ink takes at least a gram, so there can't be more of them than the room.
   combinations =
     combinations_of(names.size, room, inks => inks.count(ink => held[ink] == 0) <= max_new_inks)
-  doses = parallel.map(combinations, inks => {
+  doses = try_each(combinations, inks => {
     pot = Pot { grams: batch.total_grams(), held: inks.map(ink => held[ink]), room }
     dose = best_dose(pot, grams => miss_of(inks, grams))
     Candidate { inks, amounts: dose.grams, error: dose.error }

@@ -1,6 +1,8 @@
 // Lists the combinations of inks that a search or a correction tries, and keeps the best that's
 // found for each set. An ink is known by its place among those to choose from.
 
+import parallel
+
 // Returns the combinations of 1 to `max_size` inks, the smaller first. If `may_try` rules one out,
 // so too are those that add later inks to it.
 pub fn combinations_of(
@@ -50,6 +52,18 @@ fn with_one_more(combinations: [List<Int>], ink_count: Int) -> List<List<Int>> {
 
 // Whole parts or grams for each of a combination's inks, some of which may be 0, and their error.
 pub data Candidate { inks: List<Int>, amounts: List<Int>, error: F64 }
+
+// Returns each combination's candidate, in order, using all the cores.
+pub fn try_each(
+  combinations: [List<Int>],
+  candidate_for: pure fn([Int]) -> Candidate,
+) -> List<Candidate> {
+  // The last are the largest, and take by far the longest. They're started first, so that no core
+  // sits idle at the end.
+  var candidates = parallel.map(combinations.reversed(), inks => candidate_for(inks))
+  candidates.reverse()
+  candidates
+}
 
 // Keeps the best candidate for each set of inks. One that gives an ink nothing competes for the
 // smaller set that it does use, so a set has none if it did best without one of its inks.
